@@ -1,0 +1,208 @@
+// Turns a town into tanks, and the gaps between them.
+//
+// Each lot has a tank in every layer from the start, whether or not it's in use. Building something
+// only changes the gaps, so it can't make or destroy water.
+import ./founding { valley_floor }
+import ./grid { Spot, all_spots, spot_count }
+import ./town { Lot, Pipe, Soil, Town, main_street_row }
+import ./water { Basin, Drag, Gap, Liters, Rise, Tank, centimeter }
+
+pub type Layer = surface | ground | cellar | pipe | channel
+
+pub fn tank_at(layer: Layer, spot: Spot) -> Size { Int(layer) * spot_count + spot.index() }
+
+// The hills west of town come after the five layers. They drain into the head of the old bed.
+pub const hills = 5 * spot_count
+pub const tank_count = hills + 1
+
+pub const seal_height = 90 * centimeter
+const doorstep = 10 * centimeter
+const sealed_doorstep = 30 * centimeter
+const hills_floor = 1000 * centimeter
+
+data Seepage {
+  rise: Rise,      // of the water table, which is quick where the soil has little room
+  sideways: Drag,  // from the middle of the lot to its edge
+  inward: Drag,    // into a cellar or a drain
+  downward: Drag,  // from the surface
+}
+
+table seepage(soil: Soil) -> Seepage {
+  :gravel => Seepage { rise: 5, sideways: 2, inward: 200, downward: 10 }
+  :silt   => Seepage { rise: 10, sideways: 150, inward: 300, downward: 40 }
+  :clay   => Seepage { rise: 15, sideways: 3000, inward: 4000, downward: 200 }
+}
+
+table pipe_drag(pipe: Pipe) -> Drag {
+  :narrow => 150
+  :wide   => 0
+}
+
+// Diggers can follow the loose fill down to the old bed. Anywhere else they soon hit hardpan.
+fn channel_floor(lot: Lot, spot: Spot) -> Int {
+  if lot.soil == :gravel { return valley_floor(spot.column) - 280 * centimeter }
+  lot.height - 80 * centimeter
+}
+
+fn pipe_floor(spot: Spot) -> Int {
+  valley_floor(spot.column) + (8 * (spot.row - main_street_row).abs() - 240) * centimeter
+}
+
+fn new_tank(layer: Layer, lot: Lot, spot: Spot) -> Tank {
+  match layer {
+    :surface => Tank { floor: lot.height, rise: if lot.use == :yard { 1 } else { 2 } }
+    :ground => {
+      rise = seepage(lot.soil).rise
+      floor = valley_floor(spot.column) - 400 * centimeter
+      Tank { floor, rise, liters: 190 * centimeter / rise }
+    }
+    :cellar => Tank { floor: lot.cellar_floor, rise: 8 }
+    :pipe => Tank { floor: pipe_floor(spot), rise: 25 }
+    :channel => Tank { floor: channel_floor(lot, spot), rise: 5 }
+  }
+}
+
+pub fn new_basin(town: Town) -> Basin {
+  var tanks = List<Tank>()
+  for layer in Layer.all {
+    for spot in all_spots { tanks.push(new_tank(layer, town.at(spot), spot)) }
+  }
+
+  tanks.push(Tank { floor: hills_floor, rise: 1 })
+  Basin(tanks)
+}
+
+pub data Link { from: Size, to: Size, gap: Gap }
+pub data Outfall { from: Size, gap: Gap }
+pub data Pump { from: Size, to: Size, liters: Liters }
+
+pub data Plumbing { links: List<Link> = [], outfalls: List<Outfall> = [], pumps: List<Pump> = [] }
+
+// Every floor in town is above this, so it holds nothing back.
+const no_sill = -1000 * centimeter
+
+fn Plumbing.link(edit self, from: Size, to: Size, drag: Drag, sill: Int = no_sill) {
+  @links.push(Link { from, to, gap: Gap { sill, drag } })
+}
+
+fn Plumbing.outfall(edit self, from: Size, drag: Drag, sill: Int = 0) {
+  @outfalls.push(Outfall { from, gap: Gap { sill, drag } })
+}
+
+// A seal's walls go deep, and stand in the groundwater's way.
+fn sideways_drag(lot: Lot) -> Drag {
+  seepage(lot.soil).sideways + if lot.is_sealed { 15 } else { 0 }
+}
+
+// Where a street or the river wall crosses the bed, its foundations are a dam with this crest.
+fn foundation_crest(spot: Spot) -> Int { valley_floor(spot.column) - 185 * centimeter }
+
+fn Plumbing.join_layers(edit self, lot: Lot, spot: Spot) {
+  surface = tank_at(:surface, spot)
+  ground = tank_at(:ground, spot)
+  cellar = tank_at(:cellar, spot)
+  pipe = tank_at(:pipe, spot)
+  channel = tank_at(:channel, spot)
+  soil = seepage(lot.soil)
+  paving = match lot.use {
+    :yard | :channel => 1
+    :home | :shop => 3
+    :street => 10
+  }
+
+  @link(surface, ground, soil.downward * paving, lot.height)
+  if lot.has_cellar() {
+    seal = if lot.is_sealed { seal_height } else { 0 }
+    @link(ground, cellar, soil.inward, lot.cellar_floor + seal)
+    @link(surface, cellar, 40, lot.height + if lot.is_sealed { sealed_doorstep } else { doorstep })
+  }
+
+  if lot.drain is not none {
+    @link(surface, pipe, if lot.use == :street { 10 } else { 40 }, lot.height)
+
+    // A street's sewer is solid pipe, but a drain on a lot is laid to take in groundwater too.
+    if lot.use != :street { @link(ground, pipe, soil.inward, pipe_floor(spot)) }
+  }
+
+  if lot.use == :channel {
+    @link(surface, channel, 0, lot.height)
+    @link(ground, channel, soil.sideways, channel_floor(lot, spot))
+    @link(cellar, channel, 0, lot.cellar_floor)  // A demolished cellar empties into the cut.
+    @link(pipe, channel, 0, pipe_floor(spot))
+  }
+}
+
+fn Plumbing.join_neighbors(edit self, town: Town, here: Spot, there: Spot) {
+  (a, b) = (town.at(here), town.at(there))
+  is_road = a.use == :street and b.use == :street
+  runoff_drag = if is_road { 2 } else { 12 }
+  @link(tank_at(:surface, here), tank_at(:surface, there), runoff_drag, max(a.height, b.height))
+
+  drag = sideways_drag(a) + sideways_drag(b)
+  if a.use == :street or b.use == :street {
+    @link(tank_at(:ground, here), tank_at(:ground, there), drag + 12, foundation_crest(there))
+  } else {
+    @link(tank_at(:ground, here), tank_at(:ground, there), drag)
+  }
+
+  if a.use == :channel and b.use == :channel {
+    sill = max(channel_floor(a, here), channel_floor(b, there))
+    @link(tank_at(:channel, here), tank_at(:channel, there), 0, sill)
+  } else if carries_pipe_water(a) and carries_pipe_water(b) {
+    drag_of_pipes = pipe_drag(a.drain else :wide) + pipe_drag(b.drain else :wide)
+    sill = max(pipe_floor(here), pipe_floor(there))
+    @link(tank_at(:pipe, here), tank_at(:pipe, there), drag_of_pipes / 2, sill)
+  }
+}
+
+fn carries_pipe_water(lot: Lot) -> Bool { lot.drain is not none or lot.use == :channel }
+
+// Returns the lot whose pipe a cellar's floor drain runs to. Shops are on Main Street's sewer.
+fn floor_drain(lot: Lot, spot: Spot) -> Spot? {
+  if not lot.has_cellar() or lot.is_sealed { return none }
+  if lot.drain is not none { return spot }
+  if lot.use == :shop { Spot { column: spot.column, row: main_street_row } } else { none }
+}
+
+// A pump uses the lot's own drain or a channel next door. Otherwise it empties onto the ground.
+fn pump_outlet(town: Town, spot: Spot) -> Size {
+  if spot.neighbors().first_where(near => town.at(near).use == :channel) is some(near) {
+    return tank_at(:channel, near)
+  }
+
+  tank_at(if town.at(spot).drain is none { :surface } else { :pipe }, spot)
+}
+
+fn Plumbing.join_river(edit self, lot: Lot, spot: Spot) {
+  @outfall(tank_at(:surface, spot), 4, lot.height + 3 * centimeter)
+  @outfall(tank_at(:ground, spot), sideways_drag(lot) + 60, foundation_crest(spot))
+  if lot.drain is some(pipe) { @outfall(tank_at(:pipe, spot), pipe_drag(pipe) + 25) }
+  if lot.use == :channel { @outfall(tank_at(:channel, spot), 5) }
+}
+
+pub fn plumb(town: Town) -> Plumbing {
+  var plumbing = Plumbing {}
+  plumbing.link(hills, tank_at(:ground, town.bed[0]), 100)
+  for spot in all_spots {
+    lot = town.at(spot)
+    plumbing.join_layers(lot, spot)
+    for near in spot.neighbors() {
+      if near.index() > spot.index() { plumbing.join_neighbors(town, spot, near) }
+    }
+
+    if floor_drain(lot, spot) is some(outlet) {
+      plumbing.link(tank_at(:pipe, outlet), tank_at(:cellar, spot), 400, lot.cellar_floor)
+    }
+
+    if spot.is_by_river() { plumbing.join_river(lot, spot) }
+    if lot.has_pump {
+      plumbing.pumps.push(Pump {
+        from: tank_at(:cellar, spot),
+        to: pump_outlet(town, spot),
+        liters: 1200,
+      })
+    }
+  }
+
+  plumbing
+}

@@ -1,0 +1,55 @@
+import ./founding { found }
+
+fn Plumbing.joins(self, a: Size, b: Size) -> Bool {
+  @links.any(link => (link.from, link.to) == (a, b) or (link.from, link.to) == (b, a))
+}
+
+fn first_home(town: Town) -> Spot {
+  all_spots.first_where(spot => town.at(spot).use == :home) else panic("a town has homes")
+}
+
+test "every tank has its own number, and every link joins two of them" (number: u32) {
+  town = found(number)
+  expect new_basin(town).tanks.size == tank_count
+  expect Set.of(Layer.all.flat_map(layer => all_spots.map(spot => tank_at(layer, spot)))).size
+    == hills
+  for link in plumb(town).links {
+    expect link.from != link.to and link.from < tank_count and link.to < tank_count
+  }
+}
+
+test "a new town has no pumps, and drains only at the river" (number: u32) {
+  plumbing = plumb(found(number))
+  expect plumbing.pumps.is_empty()
+  for outfall in plumbing.outfalls { expect all_spots[outfall.from % spot_count].is_by_river() }
+}
+
+test "the old bed never runs uphill, and ends above the river" (number: u32) {
+  town = found(number)
+  floors = town.bed.map(spot => channel_floor(town.at(spot), spot))
+  expect floors.reversed().is_sorted() and floors.all(floor => floor > 0)
+}
+
+test "a pump empties onto the ground, unless there's a drain or a channel" {
+  var town = found(1)
+  home = first_home(town)
+  town.at(home).has_pump = true
+  expect plumb(town).pumps.map(pump => pump.to) == [tank_at(:surface, home)]
+
+  town.at(home).drain = :narrow
+  expect plumb(town).pumps.map(pump => pump.to) == [tank_at(:pipe, home)]
+
+  next_door = home.neighbors()[0]
+  town.at(next_door).use = :channel
+  expect plumb(town).pumps.map(pump => pump.to) == [tank_at(:channel, next_door)]
+}
+
+test "a seal closes the floor drain" {
+  var town = found(1)
+  home = first_home(town)
+  town.at(home).drain = :narrow
+  expect plumb(town).joins(tank_at(:pipe, home), tank_at(:cellar, home))
+
+  town.at(home).is_sealed = true
+  expect not plumb(town).joins(tank_at(:pipe, home), tank_at(:cellar, home))
+}
