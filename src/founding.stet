@@ -70,7 +70,7 @@ fn soil_at(spot: Spot, bed: [Spot]) -> Soil {
 
 fn choose_use(edit rng: Rng, spot: Spot) -> Use {
   if is_street(spot) { return :street }
-  if rng.chance(0.3) { return :yard }
+  if rng.chance(0.2) { return :yard }
   if (spot.row - main_street_row).abs() == 1 { :shop } else { :home }
 }
 
@@ -98,10 +98,10 @@ fn build_over(edit rng: Rng, bed: [Spot]) -> List<Lot> {
       :street | :channel => street_name(spot)
     }
 
-    slope = 10 * (spot.row - main_street_row).abs()
+    slope = 6 * (spot.row - main_street_row).abs()
     bump = if use == :street { rng.between(-14, -6) } else { rng.between(-5, 5) }
     height = valley_floor(spot.column) + (slope + bump) * centimeter
-    cellar_floor = height - rng.between(130, 190) * centimeter
+    cellar_floor = height - rng.between(170, 200) * centimeter
     var lot = Lot { use, name, soil: soil_at(spot, bed), height, cellar_floor }
     if use == :street { lot.drain = :narrow }
     lots.push(lot)

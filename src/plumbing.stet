@@ -11,7 +11,8 @@ pub type Layer = surface | ground | cellar | pipe | channel
 
 pub fn tank_at(layer: Layer, spot: Spot) -> Size { Int(layer) * spot_count + spot.index() }
 
-// The hills west of town come after the five layers. They drain into the head of the old bed.
+// The hills around town come after the five layers. They feed the old bed at its head, and through
+// small springs all along it.
 pub const hills = 5 * spot_count
 pub const tank_count = hills + 1
 
@@ -28,9 +29,9 @@ data Seepage {
 }
 
 table seepage(soil: Soil) -> Seepage {
-  :gravel => Seepage { rise: 5, sideways: 2, inward: 200, downward: 10 }
-  :silt   => Seepage { rise: 10, sideways: 150, inward: 300, downward: 40 }
-  :clay   => Seepage { rise: 15, sideways: 3000, inward: 4000, downward: 200 }
+  :gravel => Seepage { rise: 8, sideways: 0, inward: 150, downward: 10 }
+  :silt   => Seepage { rise: 18, sideways: 300, inward: 300, downward: 40 }
+  :clay   => Seepage { rise: 20, sideways: 3000, inward: 4000, downward: 200 }
 }
 
 table pipe_drag(pipe: Pipe) -> Drag {
@@ -45,16 +46,16 @@ fn channel_floor(lot: Lot, spot: Spot) -> Int {
 }
 
 fn pipe_floor(spot: Spot) -> Int {
-  valley_floor(spot.column) + (8 * (spot.row - main_street_row).abs() - 240) * centimeter
+  valley_floor(spot.column) + (8 * (spot.row - main_street_row).abs() - 255) * centimeter
 }
 
 fn new_tank(layer: Layer, lot: Lot, spot: Spot) -> Tank {
   match layer {
-    :surface => Tank { floor: lot.height, rise: if lot.use == :yard { 1 } else { 2 } }
+    :surface => Tank { floor: lot.height, rise: if lot.use == :street { 5 } else { 3 } }
     :ground => {
       rise = seepage(lot.soil).rise
       floor = valley_floor(spot.column) - 400 * centimeter
-      Tank { floor, rise, liters: 190 * centimeter / rise }
+      Tank { floor, rise, liters: 180 * centimeter / rise }
     }
     :cellar => Tank { floor: lot.cellar_floor, rise: 8 }
     :pipe => Tank { floor: pipe_floor(spot), rise: 25 }
@@ -95,7 +96,7 @@ fn sideways_drag(lot: Lot) -> Drag {
 }
 
 // Where a street or the river wall crosses the bed, its foundations are a dam with this crest.
-fn foundation_crest(spot: Spot) -> Int { valley_floor(spot.column) - 185 * centimeter }
+fn foundation_crest(spot: Spot) -> Int { valley_floor(spot.column) - 205 * centimeter }
 
 fn Plumbing.join_layers(edit self, lot: Lot, spot: Spot) {
   surface = tank_at(:surface, spot)
@@ -135,12 +136,12 @@ fn Plumbing.join_layers(edit self, lot: Lot, spot: Spot) {
 fn Plumbing.join_neighbors(edit self, town: Town, here: Spot, there: Spot) {
   (a, b) = (town.at(here), town.at(there))
   is_road = a.use == :street and b.use == :street
-  runoff_drag = if is_road { 2 } else { 12 }
+  runoff_drag = if is_road { 4 } else { 20 }
   @link(tank_at(:surface, here), tank_at(:surface, there), runoff_drag, max(a.height, b.height))
 
   drag = sideways_drag(a) + sideways_drag(b)
   if a.use == :street or b.use == :street {
-    @link(tank_at(:ground, here), tank_at(:ground, there), drag + 12, foundation_crest(there))
+    @link(tank_at(:ground, here), tank_at(:ground, there), drag + 10, foundation_crest(there))
   } else {
     @link(tank_at(:ground, here), tank_at(:ground, there), drag)
   }
@@ -175,14 +176,17 @@ fn pump_outlet(town: Town, spot: Spot) -> Size {
 
 fn Plumbing.join_river(edit self, lot: Lot, spot: Spot) {
   @outfall(tank_at(:surface, spot), 4, lot.height + 3 * centimeter)
-  @outfall(tank_at(:ground, spot), sideways_drag(lot) + 60, foundation_crest(spot))
+  @outfall(tank_at(:ground, spot), sideways_drag(lot) + 35, foundation_crest(spot))
   if lot.drain is some(pipe) { @outfall(tank_at(:pipe, spot), pipe_drag(pipe) + 25) }
   if lot.use == :channel { @outfall(tank_at(:channel, spot), 5) }
 }
 
 pub fn plumb(town: Town) -> Plumbing {
   var plumbing = Plumbing {}
-  plumbing.link(hills, tank_at(:ground, town.bed[0]), 100)
+  for at, spot in town.bed {
+    plumbing.link(hills, tank_at(:ground, spot), if at == 0 { 200 } else { 1200 }, hills_floor)
+  }
+
   for spot in all_spots {
     lot = town.at(spot)
     plumbing.join_layers(lot, spot)

@@ -1,0 +1,82 @@
+// Runs one season's water: the storm, the days of draining after it, and the dry weeks.
+import ./grid { Spot, all_spots, spot_count }
+import ./plumbing { Layer, Plumbing, hills, plumb, tank_at, tank_count }
+import ./town { Town }
+import ./water { Basin, Liters }
+import ./weather { Storm }
+
+const storm_steps = 260  // These cover the longest rain, and the crest that follows it.
+const dry_steps = 240
+
+pub const liters_per_millimeter = 1000  // on one lot
+pub const hill_lots = 70                // The hills catch as much rain as this many lots.
+
+// What evaporates from each tank in a dry step. People run fans in their cellars.
+table evaporation(layer: Layer) -> Liters {
+  :surface => 60
+  :ground  => 18
+  :cellar  => 150
+  :pipe    => 0
+  :channel => 20
+}
+
+// What a storm left behind to be measured.
+pub data Watermarks {
+  peaks: List<Int>,    // the greatest depth in each tank, in micrometers
+  inflows: List<Int>,  // the liters that ran from each tank into a cellar, by `inflow_index`
+}
+
+fn inflow_index(source: Layer, cellar: Spot) -> Size { tank_at(source, cellar) }
+
+pub fn Watermarks.peak(self, layer: Layer, spot: Spot) -> Int { @peaks[tank_at(layer, spot)] }
+
+// Where most of a cellar's water came from, or none if no new water came in.
+pub fn Watermarks.main_source(self, cellar: Spot) -> Layer? {
+  source = try Layer.all.max_by(layer => @inflows[inflow_index(layer, cellar)])
+  if @inflows[inflow_index(source, cellar)] > 0 { source } else { none }
+}
+
+fn Watermarks.note_flow(edit self, from: Size, to: Size, liters: Int) {
+  if liters > 0 and to / spot_count == Int(Layer.cellar) {
+    @inflows[inflow_index(Layer.all[from / spot_count], all_spots[to % spot_count])] += liters
+  }
+}
+
+// Splits a total into whole shares that add up to it exactly.
+fn share(total: Liters, step: Size, steps: Int) -> Liters {
+  total * (step + 1) / steps - total * step / steps
+}
+
+fn rain_for_a_step(edit basin: Basin, storm: Storm, step: Size) {
+  liters = share(storm.millimeters * liters_per_millimeter, step, storm.kind.steps)
+  for spot in all_spots { basin.rain(tank_at(:surface, spot), liters) }
+  basin.rain(hills, liters * hill_lots)
+}
+
+fn dry_for_a_step(edit basin: Basin) {
+  for layer in Layer.all {
+    for spot in all_spots { basin.evaporate(tank_at(layer, spot), evaporation(layer)) }
+  }
+}
+
+fn move_for_a_step(edit basin: Basin, plumbing: Plumbing, edit marks: Watermarks) {
+  for link in plumbing.links {
+    marks.note_flow(link.from, link.to, basin.flow(link.from, link.to, link.gap))
+  }
+
+  for outfall in plumbing.outfalls { basin.spill(outfall.from, outfall.gap) }
+  for pump in plumbing.pumps { basin.pump(pump.from, pump.to, pump.liters) }
+  for at, tank in basin.tanks { marks.peaks[at] = max(marks.peaks[at], tank.depth()) }
+}
+
+pub fn run_season(edit basin: Basin, town: Town, storm: Storm) -> Watermarks {
+  plumbing = plumb(town)
+  var marks = Watermarks { peaks: List.filled(tank_count, 0), inflows: List.filled(hills, 0) }
+  for step in 0..storm_steps + dry_steps {
+    if step < storm.kind.steps { rain_for_a_step(edit basin, storm, step) }
+    if step >= storm_steps { dry_for_a_step(edit basin) }
+    move_for_a_step(edit basin, plumbing, edit marks)
+  }
+
+  marks
+}

@@ -1,0 +1,91 @@
+import ./founding { found }
+import ./plumbing { new_basin }
+import ./water { centimeter }
+import ./weather { Kind }
+
+const soaker = Storm { kind: :soaker, millimeters: 70 }
+
+fn marks_after(town: Town, storm: Storm) -> Watermarks {
+  var basin = new_basin(town)
+  run_season(edit basin, town, storm)
+}
+
+fn cellars(town: Town) -> List<Spot> { all_spots.filter(spot => town.at(spot).has_cellar()) }
+
+test "exactly the storm's rain falls, on 70 lots and as much again of hills" (
+  number: u32,
+  storm: Storm,
+) {
+  town = found(number)
+  var basin = new_basin(town)
+  before = basin.stored()
+  _ = run_season(edit basin, town, storm)
+  expect basin.stored() + basin.evaporated + basin.carried_out - before
+    == storm.millimeters * 140_000
+}
+
+// This is twice the energy that it would take to lift all the water from the river's level.
+fn energy(basin: Basin) -> i128 {
+  var total = i128(0)
+  for tank in basin.tanks { total += i128(tank.liters) * (tank.floor + tank.level()) }
+  total
+}
+
+test "without pumps, no step of a flood lifts the water as a whole" (number: u32) {
+  town = found(number)
+  plumbing = plumb(town)
+  var basin = new_basin(town)
+  var marks = Watermarks { peaks: List.filled(tank_count, 0), inflows: List.filled(hills, 0) }
+  for step in 0..120 {
+    if step < 30 {
+      rain_for_a_step(edit basin, Storm { kind: :cloudburst, millimeters: 90 }, step)
+    }
+
+    before = energy(basin)
+    move_for_a_step(edit basin, plumbing, edit marks)
+    expect energy(basin) <= before
+  }
+}
+
+test "with no rain, no cellar gets wet" (number: u32, kind: Kind) {
+  town = found(number)
+  marks = marks_after(town, Storm { kind, millimeters: 0 })
+  for spot in cellars(town) { expect marks.peak(:cellar, spot) < 2 * centimeter }
+}
+
+test "steady rain follows the old bed, so cellars on it are far wetter than those on clay" {
+  town = found(each(1, 2, 3, 4, 5))
+  marks = marks_after(town, soaker)
+  on_bed = cellars(town).filter(spot => town.at(spot).soil == :gravel)
+  on_clay = cellars(town).filter(spot => town.at(spot).soil == :clay)
+  expect on_bed.sum(spot => marks.peak(:cellar, spot)) / on_bed.size
+    > 3 * on_clay.sum(spot => marks.peak(:cellar, spot)) / on_clay.size
+}
+
+test "a cloudburst backs up into the shops, and less so once the sewer is wide" {
+  var town = found(each(1, 2, 3))
+  burst = Storm { kind: :cloudburst, millimeters: 45 }
+  before = marks_after(town, burst)
+  backed_up = cellars(town).filter(spot => before.main_source(spot) == :pipe)
+  expect not backed_up.is_empty()
+
+  for edit lot in town.lots {
+    if lot.name == "Main Street" { lot.drain = :wide }
+  }
+
+  after = marks_after(town, burst)
+  expect backed_up.sum(spot => after.peak(:cellar, spot))
+    < backed_up.sum(spot => before.peak(:cellar, spot))
+}
+
+test "keeping the wettest cellar on the bed dry sends water into another" {
+  var town = found(each(1, 2, 3, 4, 5))
+  before = marks_after(town, soaker)
+  on_bed = cellars(town).filter(spot => town.at(spot).soil == :gravel)
+  wettest = on_bed.max_by(spot => before.peak(:cellar, spot)) else panic("the bed has cellars")
+  town.at(wettest).is_sealed = true
+  after = marks_after(town, soaker)
+  expect after.peak(:cellar, wettest) == 0
+  expect cellars(town)
+    .any(spot => after.peak(:cellar, spot) >= before.peak(:cellar, spot) + 2 * centimeter)
+}
