@@ -149,14 +149,16 @@ fn Plumbing.join_neighbors(edit self, town: Town, here: Spot, there: Spot) {
   if a.use == :channel and b.use == :channel {
     sill = max(channel_floor(a, here), channel_floor(b, there))
     @link(tank_at(:channel, here), tank_at(:channel, there), 0, sill)
-  } else if carries_pipe_water(a) and carries_pipe_water(b) {
+  }
+
+  if feeds(a, b) or feeds(b, a) {
     drag_of_pipes = pipe_drag(a.drain else :wide) + pipe_drag(b.drain else :wide)
     sill = max(pipe_floor(here), pipe_floor(there))
     @link(tank_at(:pipe, here), tank_at(:pipe, there), drag_of_pipes / 2, sill)
   }
 }
 
-fn carries_pipe_water(lot: Lot) -> Bool { lot.drain is not none or lot.use == :channel }
+fn feeds(lot: Lot, next_door: Lot) -> Bool { lot.drain is not none and next_door.can_take_drain() }
 
 // Returns the lot whose pipe a cellar's floor drain runs to. Shops are on Main Street's sewer.
 fn floor_drain(lot: Lot, spot: Spot) -> Spot? {

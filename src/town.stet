@@ -23,6 +23,7 @@ pub data Lot {
 }
 
 pub fn Lot.has_cellar(self) -> Bool { @use is :home | :shop }
+pub fn Lot.can_take_drain(self) -> Bool { @drain is not none or @use == :channel }
 
 // All that the player may be told about the soil comes from here.
 pub fn Lot.known_soil(self) -> Soil? {

@@ -1,0 +1,49 @@
+import ./founding { found }
+import ./grid { all_spots }
+
+fn spot_of(town: Town, use: Use) -> Spot {
+  all_spots.first_where(spot => town.at(spot).use == use) else panic("a town has one of each")
+}
+
+test "no job can be done twice on one lot" (job: Job, spot: Spot) {
+  var town = found(1)
+  carry_out(job, edit town.at(spot))
+  expect obstacle(town, job, spot) == :already_done
+}
+
+test "only a building can be sealed or pumped" {
+  town = found(1)
+  job = each(Job.seal, :pump)
+  expect obstacle(town, job, spot_of(town, each(Use.home, :shop))) is none
+  expect obstacle(town, job, spot_of(town, each(Use.yard, :street))) == :no_cellar
+}
+
+test "a drain needs another drain, a channel or the river beside it" {
+  var town = found(1)
+  corner = Spot { column: 0, row: 0 }
+  next_door = Spot { column: 1, row: 0 }
+  expect obstacle(town, :drain, corner) == :no_outlet
+  expect obstacle(town, :drain, Spot { column: 9, row: 0 }) is none
+  expect obstacle(town, :drain, next_door) is none
+
+  carry_out(each(Job.drain, :open), edit town.at(next_door))
+  expect obstacle(town, :drain, corner) is none
+}
+
+test "only a narrow drain can be widened" {
+  var town = found(1)
+  home = spot_of(town, :home)
+  expect obstacle(town, :widen, home) == :no_drain
+  carry_out(:drain, edit town.at(home))
+  expect obstacle(town, :widen, home) is none
+}
+
+test "opening a lot shows its soil, and takes away its building and pump" {
+  var town = found(1)
+  home = spot_of(town, :home)
+  for job in [Job.seal, :pump, :open] { carry_out(job, edit town.at(home)) }
+  lot = town.at(home)
+  expect lot.known_soil() == lot.soil
+  expect not lot.has_cellar() and not lot.has_pump and not lot.is_sealed
+  expect obstacle(town, :drain, home) == :in_channel
+}
