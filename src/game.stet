@@ -1,0 +1,141 @@
+// The state of a game, and the two things that change it: an order, and the end of a season.
+import ./damage { centimeters, total_damage }
+import ./founding { found }
+import ./grid { Spot }
+import ./plumbing { new_basin, tank_at }
+import ./storm { Watermarks, run_season }
+import ./town { Lot, Town }
+import ./water { Basin }
+import ./weather { Season, Storm, storm_before_term, storm_in, term_seasons }
+import ./works { Dollars, Job, Refusal, carry_out, obstacle, price }
+
+pub const allowance = 60_000
+
+// Where one season's rain went, in liters. `stored` is negative if the town dried out.
+pub data Account { rain: Int, stored: Int, evaporated: Int, carried_out: Int }
+
+// What one storm did to one version of the town.
+pub data Flood { storm: Storm, town: Town, marks: Watermarks, account: Account }
+
+pub fn Flood.damage(self) -> Dollars { total_damage(@town, @marks) }
+
+fn flood(edit water: Basin, town: Town, storm: Storm) -> Flood {
+  claim result.account.rain
+    == result.account.stored + result.account.evaporated + result.account.carried_out
+
+  before = copy water
+  marks = run_season(edit water, town, storm)
+  account = Account {
+    rain: water.rained - before.rained,
+    stored: water.stored() - before.stored(),
+    evaporated: water.evaporated - before.evaporated,
+    carried_out: water.carried_out - before.carried_out,
+  }
+
+  Flood { storm, town, marks, account }
+}
+
+pub type Game {
+  pub readonly number: u32,
+  pub readonly season: Season = 0,
+  pub readonly money: Dollars = allowance,
+  pub readonly town: Town,
+  pub readonly water: Basin,
+  pub readonly latest: Flood,
+
+  // The latest storm as it would have gone without that season's work, if there was any.
+  pub readonly latest_without_work: Flood? = none,
+
+  // The same town goes through the same storms with nothing done, as the player's yardstick.
+  idle_town: Town,
+  idle_water: Basin,
+  pub readonly damage: Dollars = 0,
+  pub readonly idle_damage: Dollars = 0,
+}
+
+pub fn Game.new(number: u32) -> Game {
+  town = found(number)
+  var water = new_basin(town)
+  latest = flood(edit water, town, storm_before_term)
+  Game { number, town, water, latest, idle_town: town, idle_water: water }
+}
+
+pub fn Game.is_over(self) -> Bool { @season == term_seasons }
+
+pub fn Game.order(edit self, job: Job, spot: Spot) {
+  // No work, not even sealing a flooded cellar, adds, removes or moves any water.
+  claim @water == old @water
+
+  // An order costs its listed price, and one that's refused changes nothing.
+  claim if succeeds {
+    @money == old @money - price(job, (old @town).at(spot).use) and @money >= 0
+  }
+
+  claim if fails { identical(self, old self) }
+  claim succeeds
+    == (old @season < term_seasons
+      and obstacle(old @town, job, spot) is none
+      and price(job, (old @town).at(spot).use) <= old @money)
+
+  if @is_over() { fail Refusal.term_over }
+  if obstacle(@town, job, spot) is some(reason) { fail reason }
+  cost = price(job, @town.at(spot).use)
+  if cost > @money { fail Refusal.too_dear(cost) }
+  @money -= cost
+  carry_out(job, edit @town.at(spot))
+}
+
+// How far below the surface the water stands in a lot's test hole now, in centimeters.
+pub fn Game.read_hole(self, spot: Spot) -> Int? {
+  claim (result is not none) == @town.at(spot).has_hole
+
+  // The ground's tanks are the second set of 70, and a centimeter is 10,000 micrometers.
+  claim if result is some(down) {
+    ground = @water.tanks[70 + spot.row * 10 + spot.column]
+    true_level = ground.floor + ground.liters * ground.rise
+    (@town.at(spot).height - down * 10_000 - true_level).abs() <= 5000
+  }
+
+  lot = @town.at(spot)
+  if not lot.has_hole { return none }
+  centimeters(lot.height - @water.tanks[tank_at(:ground, spot)].level())
+}
+
+// The same at the height of the latest storm, if the hole was there to record it.
+pub fn Game.read_hole_crest(self, spot: Spot) -> Int? {
+  lot = @latest.town.at(spot)
+  if not lot.has_hole { return none }
+  floor = @water.tanks[tank_at(:ground, spot)].floor
+  centimeters(lot.height - floor - @latest.marks.peak(:ground, spot))
+}
+
+// Test holes only watch the water, so they don't count.
+fn Game.has_new_work(self) -> Bool {
+  any at in 0..@town.lots.size {
+    Lot { ..@town.lots[at], has_hole: false } != Lot { ..@latest.town.lots[at], has_hole: false }
+  }
+}
+
+pub fn Game.end_season(edit self) {
+  require not @is_over()
+  claim @season == old @season + 1
+  claim @money == old @money + if @is_over() { 0 } else { allowance }
+
+  storm = storm_in(@number, @season)
+  @latest_without_work = none
+  if @has_new_work() {
+    var water = copy @water
+    @latest_without_work = flood(edit water, @latest.town, storm)
+  }
+
+  @latest = flood(edit @water, @town, storm)
+  @damage += @latest.damage()
+  @idle_damage += flood(edit @idle_water, @idle_town, storm).damage()
+  @season += 1
+  if not @is_over() { @money += allowance }
+}
+
+// The share of the idle town's damage that the player has prevented, in whole percent.
+pub fn Game.percent_prevented(self) -> Int {
+  if @idle_damage == 0 { 0 } else { (@idle_damage - @damage) * 100 / @idle_damage }
+}

@@ -1,0 +1,69 @@
+import ./grid { all_spots }
+
+fn Game.wettest_cellar(self) -> Spot {
+  all_spots.max_by(spot => @latest.marks.peak(:cellar, spot)) else panic("a town has lots")
+}
+
+test "doing nothing prevents nothing, and the term ends after twelve seasons" {
+  var game = Game(1)
+  for _ in 0..12 { game.end_season() }
+  expect game.is_over() and game.money == 720_000
+  expect game.damage > 0 and game.damage == game.idle_damage and game.percent_prevented() == 0
+  expect game.order(:hole, all_spots[0]) fails :term_over
+}
+
+test "the last dollar can be spent, and no more" {
+  var game = Game(1)
+  for spot in all_spots[..30] { game.order(:hole, spot) }
+  expect game.money == 0
+  expect game.order(:hole, all_spots[30]) fails :too_dear(2000)
+}
+
+test "test holes don't disturb the water that they measure" {
+  var game = Game(2), untouched = Game(2)
+  for spot in all_spots[..30] { game.order(:hole, spot) }
+  game.end_season()
+  untouched.end_season()
+  expect game.water == untouched.water and game.latest_without_work is none
+}
+
+test "a hole records a storm's crest only if it was there" {
+  var game = Game(1)
+  spot = game.town.bed[5]
+  expect game.read_hole(spot) is none
+  game.order(:hole, spot)
+  expect game.read_hole_crest(spot) is none
+  game.end_season()
+  expect game.read_hole_crest(spot) is some(crest)
+    and game.read_hole(spot) is some(now)
+    and 0 < crest < now
+}
+
+test "a season's work is compared with the same storm without it" {
+  var game = Game(1), untouched = Game(1)
+  game.order(:pump, game.wettest_cellar())
+  game.end_season()
+  untouched.end_season()
+  expect game.latest_without_work == untouched.latest and game.latest != untouched.latest
+  expect game.idle_damage == untouched.damage
+}
+
+type Move = order(Job, Spot) | end_season
+type Moves = List<Move> where it.size <= 12
+
+test "whatever is ordered, all the rain that fell is somewhere" (number: u32, moves: Moves) {
+  var game = Game(number)
+  var expected = game.water.tanks.sum(tank => tank.liters)
+  for move in moves {
+    match move {
+      :order(job, spot) => game.order(job, spot) catch _ {}
+      :end_season => {
+        game.end_season()
+        Flood { storm, account, .. } = game.latest
+        expected += storm.millimeters * 140_000 - account.evaporated - account.carried_out
+      }
+    }
+
+    expect game.water.tanks.sum(tank => tank.liters) == expected
+  }
+}
