@@ -10,6 +10,7 @@ import ./weather { Season, Storm, storm_before_term, storm_in, term_seasons }
 import ./works { Dollars, Job, Refusal, carry_out, obstacle, price }
 
 pub const allowance = 60_000
+pub const goal_percent = 70
 
 // Where one season's rain went, in liters. `stored` is negative if the town dried out.
 pub data Account { rain: Int, stored: Int, evaporated: Int, carried_out: Int }
@@ -139,3 +140,6 @@ pub fn Game.end_season(edit self) {
 pub fn Game.percent_prevented(self) -> Int {
   if @idle_damage == 0 { 0 } else { (@idle_damage - @damage) * 100 / @idle_damage }
 }
+
+// Whether every lot of the old bed is open to the sky.
+pub fn Game.stream_runs_free(self) -> Bool { @town.bed.all(spot => @town.at(spot).use == :channel) }

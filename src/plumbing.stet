@@ -55,11 +55,11 @@ fn new_tank(layer: Layer, lot: Lot, spot: Spot) -> Tank {
     :ground => {
       rise = seepage(lot.soil).rise
       floor = valley_floor(spot.column) - 400 * centimeter
-      Tank { floor, rise, liters: 180 * centimeter / rise }
+      Tank { floor, rise, liters: 160 * centimeter / rise }
     }
     :cellar => Tank { floor: lot.cellar_floor, rise: 8 }
     :pipe => Tank { floor: pipe_floor(spot), rise: 25 }
-    :channel => Tank { floor: channel_floor(lot, spot), rise: 5 }
+    :channel => Tank { floor: channel_floor(lot, spot), rise: 8 }
   }
 }
 
@@ -127,9 +127,9 @@ fn Plumbing.join_layers(edit self, lot: Lot, spot: Spot) {
 
   if lot.use == :channel {
     @link(surface, channel, 0, lot.height)
-    @link(ground, channel, soil.sideways, channel_floor(lot, spot))
+    @link(ground, channel, soil.sideways + 70, channel_floor(lot, spot))
     @link(cellar, channel, 0, lot.cellar_floor)  // A demolished cellar empties into the cut.
-    @link(pipe, channel, 0, pipe_floor(spot))
+    @link(pipe, channel, 60, pipe_floor(spot))
   }
 }
 
@@ -205,7 +205,7 @@ pub fn plumb(town: Town) -> Plumbing {
       plumbing.pumps.push(Pump {
         from: tank_at(:cellar, spot),
         to: pump_outlet(town, spot),
-        liters: 1200,
+        liters: 800,
       })
     }
   }

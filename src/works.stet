@@ -12,9 +12,9 @@ pub table price(job: Job, use: Use) -> Dollars {
   :seal  | _                 => 18_000
   :pump  | _                 => 12_000
   :drain | _                 => 12_000
-  :widen | _                 => 15_000
-  :open  | :yard or :channel => 15_000
-  :open  | :home             => 30_000
+  :widen | _                 => 25_000
+  :open  | :yard or :channel => 20_000
+  :open  | :home             => 35_000
   :open  | :street           => 35_000
   :open  | :shop             => 45_000
 }
