@@ -1,5 +1,4 @@
 // Plays whole terms by simple plans, to check that finding the stream is what wins.
-import ./damage { damage_at }
 import ./founding { found }
 import ./game { Game, allowance, goal_percent }
 import ./grid { Spot, all_spots }
@@ -39,9 +38,7 @@ fn follow_the_gravel(edit game: Game) {
 }
 
 fn patch_the_worst(edit game: Game, job: Job) {
-  latest = copy game.latest
-  hurt = all_spots.filter(spot => damage_at(latest.town, latest.marks, spot) > 0)
-  for spot in hurt.sorted_by(each => -damage_at(latest.town, latest.marks, each)) {
+  for spot in game.latest.victims() {
     game.order(job, spot) catch _ {}
   }
 }

@@ -1,40 +1,15 @@
 // The state of a game, and the two things that change it: an order, and the end of a season.
-import ./damage { centimeters, total_damage }
+import ./flood { Flood, centimeters }
 import ./founding { found }
 import ./grid { Spot }
 import ./plumbing { new_basin, tank_at }
-import ./storm { Watermarks, run_season }
 import ./town { Lot, Town }
 import ./water { Basin }
-import ./weather { Season, Storm, storm_before_term, storm_in, term_seasons }
+import ./weather { Season, storm_before_term, storm_in, term_seasons }
 import ./works { Dollars, Job, Refusal, carry_out, obstacle, price }
 
 pub const allowance = 60_000
 pub const goal_percent = 70
-
-// Where one season's rain went, in liters. `stored` is negative if the town dried out.
-pub data Account { rain: Int, stored: Int, evaporated: Int, carried_out: Int }
-
-// What one storm did to one version of the town.
-pub data Flood { storm: Storm, town: Town, marks: Watermarks, account: Account }
-
-pub fn Flood.damage(self) -> Dollars { total_damage(@town, @marks) }
-
-fn flood(edit water: Basin, town: Town, storm: Storm) -> Flood {
-  claim result.account.rain
-    == result.account.stored + result.account.evaporated + result.account.carried_out
-
-  before = copy water
-  marks = run_season(edit water, town, storm)
-  account = Account {
-    rain: water.rained - before.rained,
-    stored: water.stored() - before.stored(),
-    evaporated: water.evaporated - before.evaporated,
-    carried_out: water.carried_out - before.carried_out,
-  }
-
-  Flood { storm, town, marks, account }
-}
 
 pub type Game {
   pub readonly number: u32,
@@ -57,7 +32,7 @@ pub type Game {
 pub fn Game.new(number: u32) -> Game {
   town = found(number)
   var water = new_basin(town)
-  latest = flood(edit water, town, storm_before_term)
+  latest = Flood(edit water, town, storm_before_term)
   Game { number, town, water, latest, idle_town: town, idle_water: water }
 }
 
@@ -126,12 +101,12 @@ pub fn Game.end_season(edit self) {
   @latest_without_work = none
   if @has_new_work() {
     var water = copy @water
-    @latest_without_work = flood(edit water, @latest.town, storm)
+    @latest_without_work = Flood(edit water, @latest.town, storm)
   }
 
-  @latest = flood(edit @water, @town, storm)
+  @latest = Flood(edit @water, @town, storm)
   @damage += @latest.damage()
-  @idle_damage += flood(edit @idle_water, @idle_town, storm).damage()
+  @idle_damage += Flood(edit @idle_water, @idle_town, storm).damage()
   @season += 1
   if not @is_over() { @money += allowance }
 }

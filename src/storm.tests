@@ -89,3 +89,9 @@ test "keeping the wettest cellar on the bed dry sends water into another" {
   expect cellars(town)
     .any(spot => after.peak(:cellar, spot) >= before.peak(:cellar, spot) + 2 * centimeter)
 }
+
+test "the first water table stays out of the lowest cellars" {
+  town = found(1200)
+  marks = marks_after(town, Storm { kind: :soaker, millimeters: 0 })
+  for spot in cellars(town) { expect marks.peak(:cellar, spot) == 0 }
+}

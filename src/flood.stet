@@ -1,0 +1,78 @@
+// Records what one storm did to one version of the town, and puts a price on it.
+import ./grid { Spot, all_spots }
+import ./storm { Watermarks, run_season }
+import ./town { Town, Use }
+import ./water { Basin, centimeter }
+import ./weather { Storm }
+import ./works { Dollars }
+
+// A cellar with less than this is only damp, and a street with less is still open.
+const wet_cellar = 2
+const closed_street = 15
+
+// Where one season's rain went, in liters. `stored` is negative if the town dried out.
+pub data Account { rain: Int, stored: Int, evaporated: Int, carried_out: Int }
+
+pub data Flood { storm: Storm, town: Town, marks: Watermarks, account: Account }
+
+pub fn Flood.new(edit water: Basin, town: Town, storm: Storm) -> Flood {
+  claim result.account.rain
+    == result.account.stored + result.account.evaporated + result.account.carried_out
+
+  before = copy water
+  marks = run_season(edit water, town, storm)
+  account = Account {
+    rain: water.rained - before.rained,
+    stored: water.stored() - before.stored(),
+    evaporated: water.evaporated - before.evaporated,
+    carried_out: water.carried_out - before.carried_out,
+  }
+
+  Flood { storm, town, marks, account }
+}
+
+// Rounds micrometers to the nearest centimeter.
+pub fn centimeters(length: Int) -> Int {
+  claim (result * 10_000 - length).abs() <= 5000
+
+  (length + centimeter / 2).floor_div(centimeter)
+}
+
+table cost(use: Use, depth: Int) -> Dollars {
+  :home   | wet_cellar..    => 1000 + 150 * depth
+  :shop   | wet_cellar..    => 2000 + 250 * depth
+  :street | closed_street.. => 150 * depth
+  _       | _               => 0
+}
+
+pub fn Flood.surface_depth(self, spot: Spot) -> Int { centimeters(@marks.peak(:surface, spot)) }
+
+// The high-water mark that counts for this lot, in centimeters: in its cellar if it has one.
+pub fn Flood.depth_at(self, spot: Spot) -> Int {
+  if not @town.at(spot).has_cellar() { return @surface_depth(spot) }
+  centimeters(@marks.peak(:cellar, spot))
+}
+
+pub fn Flood.damage_at(self, spot: Spot) -> Dollars { cost(@town.at(spot).use, @depth_at(spot)) }
+
+pub fn Flood.damage(self) -> Dollars { all_spots.sum(spot => @damage_at(spot)) }
+
+// The lots that were damaged, worst first.
+pub fn Flood.victims(self) -> List<Spot> {
+  all_spots.filter(spot => @damage_at(spot) > 0).sorted_by(spot => -@damage_at(spot))
+}
+
+// Deeper water never costs less.
+pub proof fn deeper_is_worse(use: Use, shallow: Int, deep: Int) {
+  require shallow <= deep
+  claim cost(use, shallow) <= cost(use, deep)
+}
+
+test cost {
+  :home, 1    => 0
+  :home, 2    => 1300
+  :shop, 10   => 4500
+  :street, 14 => 0
+  :street, 20 => 3000
+  :yard, 90   => 0
+}
