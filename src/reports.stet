@@ -1,0 +1,155 @@
+// Words what happened in a storm, and what's known about a lot.
+import ./flood { Account, Flood, centimeters }
+import ./game { Game }
+import ./grid { Spot, all_spots }
+import ./plumbing { Layer }
+import ./town { Lot, Pipe, Soil }
+import ./works { Job, obstacle, price }
+
+const backed_up_pipe = 70  // centimeters of water, which is enough to reach the lowest cellars
+const noticeable = 2       // centimeters
+
+pub fn dollars(amount: Int) -> Text { "${amount.with_commas()}" }
+
+pub fn spot_list(spots: [Spot]) -> Text { spots.map(spot => "{spot}").join(" ") }
+
+table way_in(source: Layer?) -> Str {
+  some(:ground)  => "through the walls"
+  some(:pipe)    => "up the floor drain"
+  some(:surface) => "down the steps"
+  else           => "left from before"
+}
+
+fn damage_line(flood: Flood, spot: Spot) -> Text {
+  lot = flood.town.at(spot)
+  source = flood.marks.main_source(spot)
+  how: Str = if not lot.has_cellar() {
+    "over the road"
+  } else if lot.is_sealed and source == :ground {
+    "over the seal"
+  } else {
+    way_in(source)
+  }
+
+  depth = "{flood.depth_at(spot)}".pad_start(3)
+  "  {spot} {lot.name.pad_end(20)}{depth} cm {how.pad_end(19)}{dollars(flood.damage_at(spot)).pad_start(8)}"
+}
+
+// Lists at most `most` of the damaged lots, worst first.
+pub fn damage_report(flood: Flood, most: Size) -> List<Text> {
+  victims = flood.victims()
+  if victims.is_empty() { return ["No damage. Not one cellar is wet."] }
+  var lines: List<Text> = [
+    "Damage: {dollars(flood.damage())} on {victims.size.with_noun("lot", "lots")}.",
+  ]
+
+  for spot in victims.first_items(most) { lines.push(damage_line(flood, spot)) }
+  if victims.size > most {
+    lines.push("  and {victims.size - most} more. `report` lists them all.")
+  }
+
+  lines
+}
+
+pub fn pipe_report(flood: Flood) -> List<Text> {
+  full = all_spots
+    .filter(spot => flood.town.at(spot).drain == :narrow)
+    .filter(spot => centimeters(flood.marks.peak(:pipe, spot)) >= backed_up_pipe)
+    .sorted_by(spot => -flood.marks.peak(:pipe, spot))
+  if full.is_empty() { return [] }
+  ["Water backed up in the narrow pipes, worst at {spot_list(full.first_items(4))}."]
+}
+
+pub fn rain_account(account: Account) -> List<Text> {
+  stored = account.stored.abs().with_commas()
+  [
+    "Of {account.rain.with_commas()} liters of rain, {account.carried_out.with_commas()} were "
+      + "carried out of town,",
+    "{account.evaporated.with_commas()} evaporated, and "
+      + if account.stored >= 0 {
+        "{stored} are stored in the valley."
+      } else {
+        "the valley gave up {stored} that it had stored."
+      },
+  ]
+}
+
+// Shows where a season's work sent the water, against the same storm without that work.
+pub fn side_effects(with_work: Flood, without: Flood) -> List<Text> {
+  changes = all_spots
+    .filter(spot => with_work.town.at(spot).has_cellar())
+    .map(spot => (spot, with_work.depth_at(spot) - without.depth_at(spot)))
+  drier = changes.filter(((_, change)) => change <= -noticeable).sorted_by(((_, change)) => change)
+  wetter = changes.filter(((_, change)) => change >= noticeable).sorted_by(((_, change)) => -change)
+  saved = without.damage() - with_work.damage()
+  var lines: List<Text> = [
+    if saved >= 0 {
+      "This season's work saved {dollars(saved)} in this storm."
+    } else {
+      "This season's work made this storm {dollars(-saved)} worse."
+    },
+  ]
+
+  for (word, group) in [("drier", drier), ("WETTER", wetter)] {
+    for (spot, _) in group.first_items(3) {
+      name = with_work.town.at(spot).name.pad_end(20)
+      depth = "{with_work.depth_at(spot)}".pad_start(3)
+      lines.push("  {spot} {name}{depth} cm instead of {without.depth_at(spot)}: {word}")
+    }
+
+    if group.size > 3 {
+      lines.push("  and {group.size - 3} more that got {word.lower_ascii()}")
+    }
+  }
+
+  lines
+}
+
+pub table soil_finding(soil: Soil) -> Str {
+  :gravel => "River gravel! This is the old bed."
+  :silt   => "Flood silt. The old bed is on a lot next door."
+  :clay   => "Plain clay. The old bed isn't here or next door."
+}
+
+fn below_surface(down: Int) -> Text {
+  if down >= 0 { "{down} cm down" } else { "{-down} cm above ground" }
+}
+
+// Returns none if the lot has no test hole.
+pub fn hole_reading(game: Game, spot: Spot) -> Text? {
+  now = "Water stands {below_surface(try game.read_hole(spot))}"
+  crest = game.read_hole_crest(spot) else return "{now}."
+  "{now}, and rose to {below_surface(crest)} in the last storm."
+}
+
+pub fn hole_report(game: Game) -> List<Text> {
+  lines = all_spots.filter_map(spot => {
+    reading = try hole_reading(game, spot)
+    "{spot} {game.town.at(spot).soil.name.pad_end(6)} {reading}"
+  })
+
+  if lines.is_empty() { ["You haven't dug any test holes. Try `hole J4`."] } else { lines }
+}
+
+pub fn lot_report(game: Game, spot: Spot) -> List<Text> {
+  lot = game.town.at(spot)
+  what = if lot.use == :channel { "open channel, where there was {lot.name}" } else { lot.name }
+  var lines: List<Text> = ["{spot}: {what}, {centimeters(lot.height)} cm above the river."]
+  if lot.has_cellar() {
+    seal = if lot.is_sealed { " It's sealed." } else { "" }
+    pump = if lot.has_pump { " It has a pump." } else { "" }
+    lines.push("  The cellar is {centimeters(lot.height - lot.cellar_floor)} cm deep.{seal}{pump}")
+  }
+
+  if lot.drain is some(pipe) { lines.push("  A {pipe.name} drain runs here.") }
+  lines.push("  " + (lot.known_soil().map(soil => soil_finding(soil)) else "Nobody has dug here."))
+  if hole_reading(game, spot) is some(reading) { lines.push("  {reading}") }
+  if game.latest.damage_at(spot) > 0 {
+    lines.push("  The last storm left {game.latest.depth_at(spot)} cm of water here.")
+  }
+
+  jobs = Job.all.filter(job => obstacle(game.town, job, spot) is none)
+  offers = jobs.map(job => "{job.name} {dollars(price(job, lot.use))}")
+  if not offers.is_empty() { lines.push("  Possible: {offers.join(", ")}") }
+  lines
+}
