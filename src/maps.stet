@@ -105,3 +105,24 @@ pub fn water_maps(flood: Flood) -> List<Text> {
 
   trimmed(lines)
 }
+
+// Shows where the stream really ran.
+pub fn bed_map(game: Game) -> List<Text> {
+  proved require game.is_over()
+
+  var lines: List<Text> = ["  " + row_of(0, spot => "{column_name(spot.column)}".pad_start(4))]
+  for row in 0..rows {
+    cells = row_of(row, spot => {
+      lot = game.town.at(spot)
+      if lot.soil != :gravel {
+        return if row == main_street_row { "====" } else { "   ." }
+      }
+
+      if lot.use == :channel { " ~~~" } else { " ***" }
+    })
+
+    lines.push(" {row + 1}{cells}")
+  }
+
+  lines + ["   The old bed: ~~~ reopened   *** still buried"]
+}

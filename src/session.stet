@@ -1,0 +1,112 @@
+// Answers each line of input with lines of output.
+import ./commands { Command, View, parse }
+import ./game { Game }
+import ./grid { Spot }
+import ./maps { town_map, water_maps }
+import ./reports {
+  damage_report, dollars, hole_reading, hole_report, lot_report, pipe_report, rain_account,
+  soil_finding,
+}
+import ./story
+import ./works { Job, Refusal }
+
+pub data Reply { lines: List<Text>, is_last: Bool = false }
+
+table already_done(job: Job) -> Str {
+  :hole  => "There's already a test hole here."
+  :seal  => "It's already sealed."
+  :pump  => "It already has a pump."
+  :drain => "There's already a drain here."
+  :widen => "This drain is already wide."
+  :open  => "It's already open."
+}
+
+fn refusal_text(game: Game, job: Job, refusal: Refusal) -> Text {
+  match refusal {
+    :already_done => already_done(job)
+    :no_cellar => "There's no cellar here."
+    :no_outlet => "A drain needs another drain, a channel or the river beside it."
+    :no_drain => "There's no drain here to widen."
+    :in_channel => "A channel needs no drain."
+    :too_dear(price) => "That costs {dollars(price)}, and you have {dollars(game.money)}."
+    :term_over => "Your term is over."
+  }
+}
+
+fn work_done(game: Game, job: Job, spot: Spot) -> Text {
+  lot = game.town.at(spot)
+  match job {
+    :hole => {
+      reading = hole_reading(game, spot) else panic("the hole was just dug")
+      "{soil_finding(lot.soil)} {reading}"
+    }
+    :seal => "You seal the cellar of {lot.name}."
+    :pump => "You put a pump in {lot.name}."
+    :drain => "You lay a narrow drain."
+    :widen => "You widen the drain."
+    :open if lot.soil == :gravel => "You dig through {lot.name}, and the old bed sees daylight."
+    :open => "You dig through {lot.name} and find {lot.soil.name}. It's only a ditch."
+  }
+}
+
+fn give_orders(edit game: Game, job: Job, spots: [Spot]) -> List<Text> {
+  var lines = List<Text>()
+  ran_free = game.stream_runs_free()
+  for spot in spots {
+    game.order(job, spot) catch refusal {
+      lines.push("{spot}: {refusal_text(game, job, refusal)}")
+      continue
+    }
+
+    lines.push("{spot}: {work_done(game, job, spot)}")
+  }
+
+  if game.stream_runs_free() and not ran_free {
+    lines.push("For the first time in a century, the stream runs from the hills to the river.")
+  }
+
+  lines
+}
+
+fn show(game: Game, view: View) -> List<Text> {
+  latest = game.latest
+  match view {
+    :map => town_map(game)
+    :water => water_maps(latest)
+    :report => {
+      damage_report(latest, latest.town.lots.size)
+        + pipe_report(latest)
+        + rain_account(latest.account)
+    }
+    :holes => hole_report(game)
+    :help => story.help()
+  }
+}
+
+pub fn respond(edit game: Game, line: Str) -> Reply {
+  require not game.is_over()
+  claim result.is_last or not game.is_over()
+
+  command = parse(line) catch mistake {
+    return Reply { lines: ["{mistake.message}", story.status(game)] }
+  }
+
+  lines: List<Text> = match command {
+    :order(job, spots) => give_orders(edit game, job, spots)
+    :look(spots) => spots.flat_map(spot => lot_report(game, spot))
+    :show(view) => show(game, view)
+    :nothing => []
+    :quit => return Reply { lines: ["You hand in your boots."], is_last: true }
+    :next => {
+      game.end_season()
+      news = story.storm_news(game)
+      if game.is_over() {
+        return Reply { lines: news + story.verdict(game), is_last: true }
+      }
+
+      news + story.season_opening(game)
+    }
+  }
+
+  Reply { lines: lines + [story.status(game)] }
+}

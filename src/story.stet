@@ -1,0 +1,113 @@
+// The game's set pieces: the briefing, the help, each season's news and the council's verdict.
+import ./game { Game, allowance, goal_percent }
+import ./maps { bed_map, town_map, water_maps }
+import ./reports { damage_report, dollars, pipe_report, rain_account, side_effects }
+import ./weather { season_name, storm_in, term_seasons }
+import ./works { Job, price }
+
+const worst_lots_shown = 5
+
+fn lines_of(text: Str) -> List<Text> { text.lines().map(line => "{line}") }
+
+fn heading(title: Str) -> List<Text> { ["", "--- {title} ".pad_end(78, '-')] }
+
+pub fn briefing(game: Game) -> List<Text> {
+  lines_of("""
+    THE RIVER UNDER MAIN STREET                                  Town {game.number}
+
+    The cellars are wet again, and the last public works chief has resigned.
+    Old-timers say that a stream once came out of the western hills, and wound
+    its way east to the river, right through town. Nobody remembers where.
+
+    You have three years and {dollars(allowance)} a season. Prevent {goal_percent}% of the flood
+    damage, and the job is yours to keep. The almanac says that your last winter
+    will bring the storm of the century.
+    """)
+    + heading("The storm before you came")
+    + water_maps(game.latest)
+    + [""]
+    + damage_report(game.latest, worst_lots_shown)
+    + pipe_report(game.latest)
+    + season_opening(game)
+    + ["", "Try `hole J4` to look for the stream, `next` to face the storm, or `help`."]
+}
+
+fn job_price(job: Job) -> Text { dollars(price(job, :home)).pad_start(7) }
+
+pub fn help() -> List<Text> {
+  lines_of("""
+    Work is done at once. Name one lot or several, as in `hole J2 J3`.
+      hole  {job_price(:hole)}  Shows the soil and the water level. Gravel is the old bed,
+                     silt lies beside it, and clay is farther off.
+      seal  {job_price(:seal)}  Keeps out groundwater to 90 cm, and closes the floor drain.
+                     The water has to go somewhere else.
+      pump  {job_price(:pump)}  Lifts a cellar's water into a channel next door, or the lot's
+                     own drain. With neither, it runs off toward the neighbors.
+      drain {job_price(:drain)}  Takes a lot's water to a drain, a channel or the river beside
+                     it. When the pipes are full, it runs backward.
+      widen {job_price(:widen)}  Replaces a narrow drain. The water hurries on to the next one.
+      open           Buys a lot and digs a channel: {dollars(price(:open, :yard))} for open ground,
+                     {dollars(price(:open, :home))} for a home, {dollars(price(:open, :street))} to bridge a street, {dollars(price(:open, :shop))} for
+                     a shop. It's deep on the old bed and a mere ditch elsewhere,
+                     and only a pond until it joins up with the river.
+    These are free:
+      next     ends the season, and brings its storm. Unspent money carries over.
+      look C3  describes a lot.          map     draws the town.
+      water    maps the last storm.      report  lists all its damage.
+      holes    reads your test holes.    quit    ends the game, which isn't saved.
+    """)
+}
+
+pub fn season_opening(game: Game) -> List<Text> {
+  kind = storm_in(game.number, game.season).kind
+  heading(season_name(game.season))
+    + town_map(game)
+    + ["", "Forecast: {kind.label}, {kind.least} to {kind.most} mm."]
+}
+
+pub fn status(game: Game) -> Text {
+  "[Season {game.season + 1} of {term_seasons}, {dollars(game.money)} to spend] Your orders?"
+}
+
+pub fn storm_news(game: Game) -> List<Text> {
+  latest = game.latest
+  var lines = heading("{latest.storm.millimeters} mm falls in {latest.storm.kind.label}")
+  lines += water_maps(latest) + [""] + damage_report(latest, worst_lots_shown) + pipe_report(latest)
+  if game.latest_without_work is some(without) { lines += [""] + side_effects(latest, without) }
+  lines + [""] + rain_account(latest.account) + ["", score(game)]
+}
+
+fn score(game: Game) -> Text {
+  percent = game.percent_prevented()
+  result = if percent >= 0 { "{percent}% prevented" } else { "{-percent}% worse" }
+  "Damage so far: {dollars(game.damage)}, against {dollars(game.idle_damage)} with no work. {result}."
+}
+
+table judgment(percent: Int, stream_runs_free: Bool) -> Str {
+  85..           | true  => "They name the stream after you. By summer there are herons on Main Street."
+  goal_percent.. | true  => "You keep the job. Children are already damming the stream with stones."
+  goal_percent.. | false => "You keep the job. But on quiet nights you can still hear water underfoot."
+  _              | true  => "The stream is free, but too late for too many. Your successor gets the credit."
+  40..           | false => "The council thanks you for your efforts, and advertises the post."
+  0..            | false => "You're dismissed. Your files are stored in the town hall's cellar."
+  _              | false => "You're dismissed. The town would have been drier with no chief at all."
+}
+
+pub fn verdict(game: Game) -> List<Text> {
+  proved require game.is_over()
+
+  opened = game.town.bed.count(spot => game.town.at(spot).use == :channel)
+  heading("The council meets") + bed_map(game) + [
+    "",
+    "You reopened {opened} of the stream's {game.town.bed.size} lots.",
+    "You prevented {game.percent_prevented()}% of the damage, and the goal was {goal_percent}%.",
+    "{judgment(game.percent_prevented(), game.stream_runs_free())}",
+    "",
+    "To try this town again, start the game with --town {game.number}.",
+  ]
+}
+
+test "the job is kept exactly when the goal is met" (percent: Int, stream_runs_free: Bool) {
+  words = judgment(percent, stream_runs_free)
+  expect (words.starts_with("You keep") or words.starts_with("They name")) == (percent >= 70)
+}
