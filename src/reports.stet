@@ -3,7 +3,7 @@ import ./flood { Account, Flood, centimeters }
 import ./game { Game }
 import ./grid { Spot, all_spots }
 import ./plumbing { Layer }
-import ./town { Lot, Pipe, Soil }
+import ./town { Soil, main_street_row }
 import ./works { Job, obstacle, price }
 
 const backed_up_pipe = 70  // centimeters of water, which is enough to reach the lowest cellars
@@ -11,7 +11,7 @@ const noticeable = 2       // centimeters
 
 pub fn dollars(amount: Int) -> Text { "${amount.with_commas()}" }
 
-pub fn spot_list(spots: [Spot]) -> Text { spots.map(spot => "{spot}").join(" ") }
+fn spot_list(spots: [Spot]) -> Text { spots.map(spot => "{spot}").join(" ") }
 
 table way_in(source: Layer?) -> Str {
   some(:ground)  => "through the walls"
@@ -51,13 +51,14 @@ pub fn damage_report(flood: Flood, most: Size) -> List<Text> {
   lines
 }
 
+// Names only Main Street's narrow lengths. The side streets fill up behind those, and widening a
+// side street wouldn't help.
 pub fn pipe_report(flood: Flood) -> List<Text> {
   full = all_spots
-    .filter(spot => flood.town.at(spot).drain == :narrow)
+    .filter(spot => spot.row == main_street_row and flood.town.at(spot).drain == :narrow)
     .filter(spot => centimeters(flood.marks.peak(:pipe, spot)) >= backed_up_pipe)
-    .sorted_by(spot => -flood.marks.peak(:pipe, spot))
   if full.is_empty() { return [] }
-  ["Water backed up in the narrow pipes, worst at {spot_list(full.first_items(4))}."]
+  ["The Main Street sewer backed up behind narrow pipe at {spot_list(full)}."]
 }
 
 pub fn rain_account(account: Account) -> List<Text> {

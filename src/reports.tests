@@ -58,3 +58,12 @@ test "looking at a lot doesn't give away its soil" (number: u32, spot: Spot) {
   expect text.contains("Nobody has dug here.")
   expect not Soil.all.any(soil => text.contains(soil.name))
 }
+
+test "the sewer's report names its bottlenecks, until they're widened" {
+  var game = Game(1)
+  expect pipe_report(game.latest)
+    == ["The Main Street sewer backed up behind narrow pipe at F4 G4."]
+  for column in [5, 6] { game.order(:widen, Spot { column, row: 3 }) }
+  game.end_season()
+  expect pipe_report(game.latest).is_empty()
+}
