@@ -8,7 +8,7 @@ import ./works { Dollars }
 
 // A cellar with less than this is only damp, and a street with less is still open.
 const wet_cellar = 2
-const closed_street = 15
+const closed_street = 10
 
 // Where one season's rain went, in liters. `stored` is negative if the town dried out.
 pub data Account { rain: Int, stored: Int, evaporated: Int, carried_out: Int }
@@ -41,7 +41,7 @@ pub fn centimeters(length: Int) -> Int {
 table cost(use: Use, depth: Int) -> Dollars {
   :home   | wet_cellar..    => 1000 + 150 * depth
   :shop   | wet_cellar..    => 2000 + 250 * depth
-  :street | closed_street.. => 150 * depth
+  :street | closed_street.. => 100 * depth
   _       | _               => 0
 }
 
@@ -72,7 +72,7 @@ test cost {
   :home, 1    => 0
   :home, 2    => 1300
   :shop, 10   => 4500
-  :street, 14 => 0
-  :street, 20 => 3000
+  :street, 9  => 0
+  :street, 20 => 2000
   :yard, 90   => 0
 }

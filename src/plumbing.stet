@@ -17,7 +17,7 @@ pub const hills = 5 * spot_count
 pub const tank_count = hills + 1
 
 pub const seal_height = 90 * centimeter
-const doorstep = 10 * centimeter
+const doorstep = 6 * centimeter
 const sealed_doorstep = 30 * centimeter
 const hills_floor = 1000 * centimeter
 

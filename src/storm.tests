@@ -95,3 +95,10 @@ test "the first water table stays out of the lowest cellars" {
   marks = marks_after(town, Storm { kind: :soaker, millimeters: 0 })
   for spot in cellars(town) { expect marks.peak(:cellar, spot) == 0 }
 }
+
+test "a hard cloudburst runs over the streets, and down some cellar steps" {
+  town = found(each(1, 2, 3))
+  marks = marks_after(town, Storm { kind: :cloudburst, millimeters: 50 })
+  expect all_spots.any(spot => marks.peak(:surface, spot) >= 10 * centimeter)
+  expect cellars(town).any(spot => marks.main_source(spot) == :surface)
+}
