@@ -16,6 +16,8 @@ pub data Account { rain: Int, stored: Int, evaporated: Int, carried_out: Int }
 pub data Flood { storm: Storm, town: Town, marks: Watermarks, account: Account }
 
 pub fn Flood.new(edit water: Basin, town: Town, storm: Storm) -> Flood {
+  claim result.account.rain == storm.millimeters * 140_000
+  claim water.rained == old water.rained + result.account.rain
   claim result.account.rain
     == result.account.stored + result.account.evaporated + result.account.carried_out
 

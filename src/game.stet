@@ -95,6 +95,7 @@ fn Game.has_new_work(self) -> Bool {
 pub fn Game.end_season(edit self) {
   require not @is_over()
   claim @season == old @season + 1
+  claim @water.rained == old @water.rained + @latest.account.rain
   claim @money == old @money + if @is_over() { 0 } else { allowance }
 
   storm = storm_in(@number, @season)

@@ -184,6 +184,8 @@ fn Plumbing.join_river(edit self, lot: Lot, spot: Spot) {
 }
 
 pub fn plumb(town: Town) -> Plumbing {
+  claim if town.lots.all(lot => not lot.has_pump) { result.pumps.is_empty() }
+
   var plumbing = Plumbing {}
   for at, spot in town.bed {
     plumbing.link(hills, tank_at(:ground, spot), if at == 0 { 200 } else { 1200 }, hills_floor)

@@ -42,14 +42,21 @@ fn Watermarks.note_flow(edit self, from: Size, to: Size, liters: Int) {
   }
 }
 
-// Splits a total into whole shares that add up to it exactly.
-fn share(total: Liters, step: Size, steps: Int) -> Liters {
-  total * (step + 1) / steps - total * step / steps
+// The liters that have fallen on one lot after this many steps.
+fn fallen(storm: Storm, steps: Size) -> Liters {
+  storm.millimeters * liters_per_millimeter * min(steps, storm.kind.steps) / storm.kind.steps
 }
 
 fn rain_for_a_step(edit basin: Basin, storm: Storm, step: Size) {
-  liters = share(storm.millimeters * liters_per_millimeter, step, storm.kind.steps)
-  for spot in all_spots { basin.rain(tank_at(:surface, spot), liters) }
+  claim basin.rained == old basin.rained + 140 * (fallen(storm, step + 1) - fallen(storm, step))
+
+  liters = fallen(storm, step + 1) - fallen(storm, step)
+  for done, spot in all_spots {
+    invariant basin.rained == old basin.rained + done * liters
+
+    basin.rain(tank_at(:surface, spot), liters)
+  }
+
   basin.rain(hills, liters * hill_lots)
 }
 
@@ -60,6 +67,9 @@ fn dry_for_a_step(edit basin: Basin) {
 }
 
 fn move_for_a_step(edit basin: Basin, plumbing: Plumbing, edit marks: Watermarks) {
+  claim basin.rained == old basin.rained
+  claim if plumbing.pumps.is_empty() { Basin.pump never called }
+
   for link in plumbing.links {
     marks.note_flow(link.from, link.to, basin.flow(link.from, link.to, link.gap))
   }
@@ -70,9 +80,15 @@ fn move_for_a_step(edit basin: Basin, plumbing: Plumbing, edit marks: Watermarks
 }
 
 pub fn run_season(edit basin: Basin, town: Town, storm: Storm) -> Watermarks {
+  // Every millimeter puts 1,000 liters on each of 70 lots, and as much again on the hills.
+  claim basin.rained == old basin.rained + storm.millimeters * 140_000
+  claim if town.lots.all(lot => not lot.has_pump) { Basin.pump never called }
+
   plumbing = plumb(town)
   var marks = Watermarks { peaks: List.filled(tank_count, 0), inflows: List.filled(hills, 0) }
   for step in 0..storm_steps + dry_steps {
+    invariant basin.rained == old basin.rained + 140 * fallen(storm, step)
+
     if step < storm.kind.steps { rain_for_a_step(edit basin, storm, step) }
     if step >= storm_steps { dry_for_a_step(edit basin) }
     move_for_a_step(edit basin, plumbing, edit marks)
