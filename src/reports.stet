@@ -75,6 +75,12 @@ pub fn rain_account(account: Account) -> List<Text> {
   ]
 }
 
+table savings(amount: Int) -> Text {
+  0    => "This season's work made no difference to this storm's damage."
+  1..  => "This season's work saved {dollars(amount)} in this storm."
+  else => "This season's work made this storm {dollars(-amount)} worse."
+}
+
 // Shows where a season's work sent the water, against the same storm without that work.
 pub fn side_effects(with_work: Flood, without: Flood) -> List<Text> {
   changes = all_spots
@@ -82,15 +88,7 @@ pub fn side_effects(with_work: Flood, without: Flood) -> List<Text> {
     .map(spot => (spot, with_work.depth_at(spot) - without.depth_at(spot)))
   drier = changes.filter(((_, change)) => change <= -noticeable).sorted_by(((_, change)) => change)
   wetter = changes.filter(((_, change)) => change >= noticeable).sorted_by(((_, change)) => -change)
-  saved = without.damage() - with_work.damage()
-  var lines: List<Text> = [
-    if saved >= 0 {
-      "This season's work saved {dollars(saved)} in this storm."
-    } else {
-      "This season's work made this storm {dollars(-saved)} worse."
-    },
-  ]
-
+  var lines = List.filled(1, savings(without.damage() - with_work.damage()))
   for (word, group) in [("drier", drier), ("WETTER", wetter)] {
     for (spot, _) in group.first_items(3) {
       name = with_work.town.at(spot).name.pad_end(20)

@@ -67,3 +67,9 @@ test "the sewer's report names its bottlenecks, until they're widened" {
   game.end_season()
   expect pipe_report(game.latest).is_empty()
 }
+
+test savings {
+  0     => "This season's work made no difference to this storm's damage."
+  1200  => "This season's work saved $1,200 in this storm."
+  -1200 => "This season's work made this storm $1,200 worse."
+}
