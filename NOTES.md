@@ -14,3 +14,19 @@
 4. A test hole tells me the true level.
 5. I pay the listed price, never more than I have, and nothing for an order that's refused.
 6. The old bed stays hidden until I dig, and in every town I can afford to reopen all of it.
+
+## Other rules that a player would notice
+- The hills catch as much rain as the town does, and it counts in the account. They feed the old bed.
+- A season is a storm and then dry weeks. Damage goes by the highest water in the whole season, and
+  `hole` and `holes` read the level after the dry weeks.
+- A cellar is damaged from 2 cm: $1,000 plus $150 a centimeter for a home, and $2,000 plus $250 for
+  a shop. A street is damaged from 10 cm, at $100 a centimeter. Damage doesn't come out of the budget.
+- Surface water runs down cellar steps above 6 cm, or 30 cm if the cellar is sealed.
+- Water in a sealed cellar stays until it evaporates or is pumped, unless it's above the seal.
+- Shops' floor drains run to the Main Street sewer, unless the lot has a drain of its own.
+- Work can't be undone, and has no running cost. Opening a lot removes its building, seal and pump.
+- If a line names several lots, each is ordered in turn, and a refusal doesn't stop the rest. If
+  any name is mistyped, none is ordered.
+- `buy` means `open`, `?` means `help`, and a lot's name alone means `look`. Case doesn't matter.
+- The share prevented is rounded toward zero. At 85%, with the whole bed open, the ending is better.
+- The end of input ends the game quietly. The bed is only revealed after the last season.
