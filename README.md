@@ -20,6 +20,7 @@ storm. Water maps and a damage report follow, with whose cellars your work made 
     open J5        buy a lot, and dig the channel there
     next           end the season
 
+One season's money won't cover all of those, but what you don't spend carries over.
 `help` has the prices, and `look C3`, `map`, `water`, `report` and `holes` cost nothing. Water that
 comes "through the walls" is a clue to the bed. Water that comes "up the floor drain" is the sewer's.
 
