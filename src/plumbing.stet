@@ -3,13 +3,32 @@
 // Each lot has a tank in every layer from the start, whether or not it's in use. Building something
 // only changes the gaps, so it can't make or destroy water.
 import ./founding { valley_floor }
-import ./grid { Spot, all_spots, spot_count }
+import ./grid { Spot, all_spots, columns, spot_count }
 import ./town { Lot, Pipe, Soil, Town, main_street_row }
 import ./water { Basin, Drag, Gap, Liters, Rise, Tank, centimeter }
 
 pub type Layer = surface | ground | cellar | pipe | channel
 
-pub fn tank_at(layer: Layer, spot: Spot) -> Size { Int(layer) * spot_count + spot.index() }
+pub fn tank_at(layer: Layer, spot: Spot) -> Size {
+  claim is_in(layer, result) and lot_of(result) == spot.index()
+  claim column_of(result) == spot.column and row_of(result) == spot.row
+
+  Int(layer) * spot_count + spot.index()
+}
+
+// These say where a tank is, from its number.
+pub spec fn is_in(layer: Layer, tank: Int) -> Bool {
+  Int(layer) * spot_count <= tank < (Int(layer) + 1) * spot_count
+}
+
+pub spec fn lot_of(tank: Int) -> Int { tank % spot_count }
+spec fn column_of(tank: Int) -> Int { lot_of(tank) % columns }
+spec fn row_of(tank: Int) -> Int { lot_of(tank) / columns }
+
+// Water may leave town from column J, which is on the river bank, and never from a cellar.
+pub spec fn is_way_out(tank: Int) -> Bool {
+  tank < hills and column_of(tank) == 9 and not is_in(:cellar, tank)
+}
 
 // The hills around town come after the five layers. They feed the old bed at its head, and through
 // small springs all along it.
@@ -77,7 +96,13 @@ pub data Link { from: Size, to: Size, gap: Gap }
 pub data Outfall { from: Size, gap: Gap }
 pub data Pump { from: Size, to: Size, liters: Liters }
 
-pub data Plumbing { links: List<Link> = [], outfalls: List<Outfall> = [], pumps: List<Pump> = [] }
+pub type Plumbing {
+  pub readonly links: List<Link> = [],
+  pub readonly outfalls: List<Outfall> = [],
+  pub readonly pumps: List<Pump> = [],
+}
+  // No work, not even a seal, gives water a new way out of town.
+  claim every outfall in @outfalls { is_way_out(outfall.from) }
 
 // Every floor in town is above this, so it holds nothing back.
 const no_sill = -1000 * centimeter
@@ -87,6 +112,8 @@ fn Plumbing.link(edit self, from: Size, to: Size, drag: Drag, sill: Int = no_sil
 }
 
 fn Plumbing.outfall(edit self, from: Size, drag: Drag, sill: Int = 0) {
+  proved require is_way_out(from)
+
   @outfalls.push(Outfall { from, gap: Gap { sill, drag } })
 }
 
@@ -177,6 +204,8 @@ fn pump_outlet(town: Town, spot: Spot) -> Size {
 }
 
 fn Plumbing.join_river(edit self, lot: Lot, spot: Spot) {
+  proved require spot.is_by_river()
+
   @outfall(tank_at(:surface, spot), 4, lot.height + 3 * centimeter)
   @outfall(tank_at(:ground, spot), sideways_drag(lot) + 35, foundation_crest(spot))
   if lot.drain is some(pipe) { @outfall(tank_at(:pipe, spot), pipe_drag(pipe) + 25) }

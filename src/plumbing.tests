@@ -1,4 +1,5 @@
 import ./founding { found }
+import ./samples { busy_town }
 
 fn Plumbing.joins(self, a: Size, b: Size) -> Bool {
   @links.any(link => (link.from, link.to) == (a, b) or (link.from, link.to) == (b, a))
@@ -22,6 +23,21 @@ test "a new town has no pumps, and drains only at the river" (number: u32) {
   plumbing = plumb(found(number))
   expect plumbing.pumps.is_empty()
   for outfall in plumbing.outfalls { expect all_spots[outfall.from % spot_count].is_by_river() }
+}
+
+test "whatever is built, each layer but the cellars has its way out, at the river" (number: u32) {
+  town = busy_town(number)
+  var expected = List<Size>()
+  for row in 0..7 {
+    spot = Spot { column: 9, row }
+    expected += [tank_at(:surface, spot), tank_at(:ground, spot)]
+    if town.at(spot).drain is not none { expected.push(tank_at(:pipe, spot)) }
+    if town.at(spot).use == :channel { expected.push(tank_at(:channel, spot)) }
+  }
+
+  outfalls = plumb(town).outfalls
+  expect outfalls.map(outfall => outfall.from).sorted() == expected.sorted()
+  expect outfalls.all(outfall => outfall.gap.sill >= 0)  // The river's level is 0.
 }
 
 test "the old bed never runs uphill, and ends above the river" (number: u32) {

@@ -1,6 +1,6 @@
 // Runs one season's water: the storm, the days of draining after it, and the dry weeks.
 import ./grid { Spot, all_spots, spot_count }
-import ./plumbing { Layer, Plumbing, hills, plumb, tank_at, tank_count }
+import ./plumbing { Layer, Plumbing, hills, is_way_out, plumb, tank_at, tank_count }
 import ./town { Town }
 import ./water { Basin, Liters }
 import ./weather { Storm }
@@ -83,6 +83,9 @@ pub fn run_season(edit basin: Basin, town: Town, storm: Storm) -> Watermarks {
   // Every millimeter puts 1,000 liters on each of 70 lots, and as much again on the hills.
   claim basin.rained == old basin.rained + storm.millimeters * 140_000
   claim if town.lots.all(lot => not lot.has_pump) { Basin.pump never called }
+
+  // Whatever has been built, water leaves town only at the river, and never from a cellar.
+  claim before Basin.spill(_, at, _) { is_way_out(at) }
 
   plumbing = plumb(town)
   var marks = Watermarks { peaks: List.filled(tank_count, 0), inflows: List.filled(hills, 0) }
