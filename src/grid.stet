@@ -35,6 +35,10 @@ fn Spot.moved(self, east: Int, south: Int) -> Spot? {
 
 // The lots that share a side with this one.
 pub fn Spot.neighbors(self) -> List<Spot> {
+  claim every other: Spot {
+    result.has(other) == ((other.column - @column).abs() + (other.row - @row).abs() == 1)
+  }
+
   [@moved(1, 0), @moved(0, 1), @moved(0, -1), @moved(-1, 0)].filter_map(spot => spot)
 }
 

@@ -25,6 +25,13 @@ pub spec fn lot_of(tank: Int) -> Int { tank % spot_count }
 spec fn column_of(tank: Int) -> Int { lot_of(tank) % columns }
 spec fn row_of(tank: Int) -> Int { lot_of(tank) / columns }
 
+// Says that two tanks are on one lot, or on lots that share a side.
+pub spec fn are_close(a: Int, b: Int) -> Bool {
+  a < hills
+    and b < hills
+    and (column_of(a) - column_of(b)).abs() + (row_of(a) - row_of(b)).abs() <= 1
+}
+
 // Water may leave town from column J, which is on the river bank, and never from a cellar.
 pub spec fn is_way_out(tank: Int) -> Bool {
   tank < hills and column_of(tank) == 9 and not is_in(:cellar, tank)
@@ -196,6 +203,8 @@ fn floor_drain(lot: Lot, spot: Spot) -> Spot? {
 
 // A pump uses the lot's own drain or a channel next door. Otherwise it empties onto the ground.
 fn pump_outlet(town: Town, spot: Spot) -> Size {
+  claim are_close(tank_at(:cellar, spot), result) and not is_in(:cellar, result)
+
   if spot.neighbors().first_where(near => town.at(near).use == :channel) is some(near) {
     return tank_at(:channel, near)
   }
@@ -212,15 +221,37 @@ fn Plumbing.join_river(edit self, lot: Lot, spot: Spot) {
   if lot.use == :channel { @outfall(tank_at(:channel, spot), 5) }
 }
 
+// A pump lifts up to 800 liters a step from a cellar that has one, to the same lot or the next.
+pub spec fn may_pump(town: Town, from: Int, to: Int, liters: Int) -> Bool {
+  is_in(:cellar, from)
+    and town.lots[lot_of(from)].has_pump
+    and liters == 800
+    and are_close(from, to)
+    and not is_in(:cellar, to)
+}
+
+spec fn Plumbing.pumps_on(self, lot: Int) -> Int { @pumps.count(pump => lot_of(pump.from) == lot) }
+
 pub fn plumb(town: Town) -> Plumbing {
   claim if town.lots.all(lot => not lot.has_pump) { result.pumps.is_empty() }
+  claim every pump in result.pumps { may_pump(town, pump.from, pump.to, pump.liters) }
+
+  // Each cellar that has a pump has just one.
+  claim every at in 0..spot_count {
+    result.pumps_on(at) == if town.lots[at].has_pump { 1 } else { 0 }
+  }
 
   var plumbing = Plumbing {}
   for at, spot in town.bed {
     plumbing.link(hills, tank_at(:ground, spot), if at == 0 { 200 } else { 1200 }, hills_floor)
   }
 
-  for spot in all_spots {
+  for done, spot in all_spots {
+    invariant every at in 0..spot_count {
+      plumbing.pumps_on(at) == if at < done and town.lots[at].has_pump { 1 } else { 0 }
+    }
+
+    prove spot.index() == done
     lot = town.at(spot)
     plumbing.join_layers(lot, spot)
     for near in spot.neighbors() {

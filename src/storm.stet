@@ -1,6 +1,6 @@
 // Runs one season's water: the storm, the days of draining after it, and the dry weeks.
 import ./grid { Spot, all_spots, spot_count }
-import ./plumbing { Layer, Plumbing, hills, is_way_out, plumb, tank_at, tank_count }
+import ./plumbing { Layer, Plumbing, hills, is_way_out, may_pump, plumb, tank_at, tank_count }
 import ./town { Town }
 import ./water { Basin, Liters }
 import ./weather { Storm }
@@ -70,6 +70,10 @@ fn move_for_a_step(edit basin: Basin, plumbing: Plumbing, edit marks: Watermarks
   claim basin.rained == old basin.rained
   claim if plumbing.pumps.is_empty() { Basin.pump never called }
 
+  // Every pump runs once, at its full strength.
+  claim Basin.pump.calls.size == plumbing.pumps.size
+  claim every pump in plumbing.pumps { Basin.pump(_, pump.from, pump.to, pump.liters) called }
+
   for link in plumbing.links {
     marks.note_flow(link.from, link.to, basin.flow(link.from, link.to, link.gap))
   }
@@ -84,6 +88,10 @@ pub fn run_season(edit basin: Basin, town: Town, storm: Storm) -> Watermarks {
   claim basin.rained == old basin.rained + storm.millimeters * 140_000
   claim if town.lots.all(lot => not lot.has_pump) { Basin.pump never called }
 
+  // Only the cellars that have a pump are pumped, and that's in each of the 500 steps.
+  claim before Basin.pump(_, from, to, liters) { may_pump(town, from, to, liters) }
+  claim Basin.pump.calls.size == 500 * plumb(town).pumps.size
+
   // Whatever has been built, water leaves town only at the river, and never from a cellar.
   claim before Basin.spill(_, at, _) { is_way_out(at) }
 
@@ -91,6 +99,7 @@ pub fn run_season(edit basin: Basin, town: Town, storm: Storm) -> Watermarks {
   var marks = Watermarks { peaks: List.filled(tank_count, 0), inflows: List.filled(hills, 0) }
   for step in 0..storm_steps + dry_steps {
     invariant basin.rained == old basin.rained + 140 * fallen(storm, step)
+    invariant Basin.pump.calls.size == step * plumbing.pumps.size
 
     if step < storm.kind.steps { rain_for_a_step(edit basin, storm, step) }
     if step >= storm_steps { dry_for_a_step(edit basin) }

@@ -1,5 +1,7 @@
 import ./founding { found }
 import ./plumbing { new_basin }
+import ./samples { busy_town }
+import ./town { Lot }
 import ./water { centimeter }
 import ./weather { Kind }
 
@@ -8,6 +10,10 @@ const soaker = Storm { kind: :soaker, millimeters: 70 }
 fn marks_after(town: Town, storm: Storm) -> Watermarks {
   var basin = new_basin(town)
   run_season(edit basin, town, storm)
+}
+
+fn no_marks() -> Watermarks {
+  Watermarks { peaks: List.filled(tank_count, 0), inflows: List.filled(hills, 0) }
 }
 
 fn cellars(town: Town) -> List<Spot> { all_spots.filter(spot => town.at(spot).has_cellar()) }
@@ -35,7 +41,7 @@ test "without pumps, no step of a flood lifts the water as a whole" (number: u32
   town = found(number)
   plumbing = plumb(town)
   var basin = new_basin(town)
-  var marks = Watermarks { peaks: List.filled(tank_count, 0), inflows: List.filled(hills, 0) }
+  var marks = no_marks()
   for step in 0..120 {
     if step < 30 {
       rain_for_a_step(edit basin, Storm { kind: :cloudburst, millimeters: 90 }, step)
@@ -45,6 +51,29 @@ test "without pumps, no step of a flood lifts the water as a whole" (number: u32
     move_for_a_step(edit basin, plumbing, edit marks)
     expect energy(basin) <= before
   }
+}
+
+test "a step's pumps take 800 liters from each cellar that has one, or what's there" (number: u32) {
+  town = busy_town(number)
+  unpumped = Town { ..town, lots: town.lots.map(lot => Lot { ..lot, has_pump: false }) }
+  var basin = new_basin(town), marks = no_marks()
+  for spot in cellars(town) { basin.rain(tank_at(:cellar, spot), 50 * spot.index()) }
+  var without = copy basin
+  move_for_a_step(edit basin, plumb(town), edit marks)
+  move_for_a_step(edit without, plumb(unpumped), edit marks)
+
+  // The pumps run last, so all that differs is their work.
+  var expected = without.tanks.map(tank => Int(tank.liters))
+  for spot in cellars(town).filter(each => town.at(each).has_pump) {
+    cellar = tank_at(:cellar, spot)
+    liters = min(800, expected[cellar])
+    channel = spot.neighbors().first_where(near => town.at(near).use == :channel)
+    on_the_lot = tank_at(if town.at(spot).drain is none { :surface } else { :pipe }, spot)
+    expected[cellar] -= liters
+    expected[channel.map(near => tank_at(:channel, near)) else on_the_lot] += liters
+  }
+
+  expect basin.tanks.map(tank => Int(tank.liters)) == expected
 }
 
 test "with no rain, no cellar gets wet" (number: u32, kind: Kind) {
