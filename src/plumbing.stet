@@ -232,7 +232,44 @@ pub spec fn may_pump(town: Town, from: Int, to: Int, liters: Int) -> Bool {
 
 spec fn Plumbing.pumps_on(self, lot: Int) -> Int { @pumps.count(pump => lot_of(pump.from) == lot) }
 
+spec fn is_spring(town: Town, a: Int, b: Int) -> Bool {
+  a == hills and is_in(:ground, b) and town.bed.any(spot => spot.index() == lot_of(b))
+}
+
+spec fn is_shop_drain(town: Town, a: Int, b: Int) -> Bool {
+  is_in(:pipe, a)
+    and row_of(a) == main_street_row
+    and column_of(a) == column_of(b)
+    and is_in(:cellar, b)
+    and town.lots[lot_of(b)].use == :shop
+}
+
+// A gap is within a lot or leads to the next one. The only others are between the hills and the old
+// bed, and between Main Street's sewer and a shop.
+pub spec fn may_flow(town: Town, a: Int, b: Int) -> Bool {
+  are_close(a, b) or is_spring(town, a, b) or is_shop_drain(town, a, b)
+}
+
+// If the tank is a sealed cellar, then water crosses this gap only above the seal or the doorstep.
+pub spec fn respects_seal(town: Town, tank: Int, gap: Gap) -> Bool {
+  lot = town.lots[lot_of(tank)]
+  if is_in(:cellar, tank) and lot.has_cellar() and lot.is_sealed {
+    gap.sill >= min(lot.cellar_floor + 90 * centimeter, lot.height + 30 * centimeter)
+  } else {
+    true
+  }
+}
+
+spec fn Plumbing.fits(self, town: Town) -> Bool {
+  every link in @links {
+    may_flow(town, link.from, link.to)
+      and respects_seal(town, link.from, link.gap)
+      and respects_seal(town, link.to, link.gap)
+  }
+}
+
 pub fn plumb(town: Town) -> Plumbing {
+  claim result.fits(town)
   claim if town.lots.all(lot => not lot.has_pump) { result.pumps.is_empty() }
   claim every pump in result.pumps { may_pump(town, pump.from, pump.to, pump.liters) }
 
@@ -247,6 +284,7 @@ pub fn plumb(town: Town) -> Plumbing {
   }
 
   for done, spot in all_spots {
+    invariant plumbing.fits(town)
     invariant every at in 0..spot_count {
       plumbing.pumps_on(at) == if at < done and town.lots[at].has_pump { 1 } else { 0 }
     }

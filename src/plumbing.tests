@@ -5,6 +5,10 @@ fn Plumbing.joins(self, a: Size, b: Size) -> Bool {
   @links.any(link => (link.from, link.to) == (a, b) or (link.from, link.to) == (b, a))
 }
 
+fn Plumbing.sills_into_cellar(self, spot: Spot) -> List<Int> {
+  @links.filter(link => link.to == tank_at(:cellar, spot)).map(link => link.gap.sill).sorted()
+}
+
 fn first_home(town: Town) -> Spot {
   all_spots.first_where(spot => town.at(spot).use == :home) else panic("a town has homes")
 }
@@ -58,6 +62,43 @@ test "a pump empties onto the ground, unless there's a drain or a channel" {
   next_door = home.neighbors()[0]
   town.at(next_door).use = :channel
   expect plumb(town).pumps.map(pump => pump.to) == [tank_at(:channel, next_door)]
+}
+
+test "surface water runs down the steps above 6 cm, or 30 cm with a seal that's 90 cm high" {
+  var town = found(1)
+  home = first_home(town)
+  Lot { height, cellar_floor, .. } = copy town.at(home)
+  expect plumb(town).sills_into_cellar(home) == [cellar_floor, height + 60_000]
+
+  town.at(home).is_sealed = true
+  expect plumb(town).sills_into_cellar(home) == [cellar_floor + 900_000, height + 300_000]
+}
+
+test "a shop's floor drain runs to Main Street's sewer, unless it has its own drain" {
+  var town = found(1)
+  shop = Spot { column: 5, row: each(2, 4) }
+  (cellar, sewer) = (tank_at(:cellar, shop), tank_at(:pipe, Spot { column: 5, row: 3 }))
+  expect plumb(town).joins(sewer, cellar) and not plumb(town).joins(tank_at(:pipe, shop), cellar)
+
+  town.at(shop).drain = :narrow
+  expect plumb(town).joins(tank_at(:pipe, shop), cellar) and not plumb(town).joins(sewer, cellar)
+}
+
+test "the hills feed the whole bed, and neighbors share the layers that both have" (number: u32) {
+  town = busy_town(number)
+  plumbing = plumb(town)
+  for spot in all_spots {
+    expect plumbing.joins(hills, tank_at(:ground, spot)) == town.bed.has(spot)
+    for near in spot.neighbors() {
+      lots = [town.at(spot), town.at(near)]
+      joined = Layer.all.filter(layer => plumbing.joins(tank_at(layer, spot), tank_at(layer, near)))
+      expect joined.has(:surface) and joined.has(:ground) and not joined.has(:cellar)
+      expect joined.has(:channel) == lots.all(lot => lot.use == :channel)
+      expect joined.has(:pipe)
+        == (lots.any(lot => lot.drain is not none)
+          and lots.all(lot => lot.drain is not none or lot.use == :channel))
+    }
+  }
 }
 
 test "a seal closes the floor drain" {

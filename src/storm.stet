@@ -1,6 +1,8 @@
 // Runs one season's water: the storm, the days of draining after it, and the dry weeks.
 import ./grid { Spot, all_spots, spot_count }
-import ./plumbing { Layer, Plumbing, hills, is_way_out, may_pump, plumb, tank_at, tank_count }
+import ./plumbing {
+  Layer, Plumbing, hills, is_way_out, may_flow, may_pump, plumb, respects_seal, tank_at, tank_count,
+}
 import ./town { Town }
 import ./water { Basin, Liters }
 import ./weather { Storm }
@@ -94,6 +96,12 @@ pub fn run_season(edit basin: Basin, town: Town, storm: Storm) -> Watermarks {
 
   // Whatever has been built, water leaves town only at the river, and never from a cellar.
   claim before Basin.spill(_, at, _) { is_way_out(at) }
+
+  // Water runs only where there's a way for it, and never through a seal, either in or out.
+  claim before Basin.flow(_, a, b, _) { may_flow(town, a, b) }
+  claim before Basin.flow(_, a, b, gap) {
+    respects_seal(town, a, gap) and respects_seal(town, b, gap)
+  }
 
   plumbing = plumb(town)
   var marks = Watermarks { peaks: List.filled(tank_count, 0), inflows: List.filled(hills, 0) }

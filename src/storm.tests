@@ -119,6 +119,17 @@ test "keeping the wettest cellar on the bed dry sends water into another" {
     .any(spot => after.peak(:cellar, spot) >= before.peak(:cellar, spot) + 2 * centimeter)
 }
 
+test "water that's sealed into a cellar stays there until it evaporates" (number: u32) {
+  town = busy_town(number)
+  sealed = cellars(town).filter(spot => town.at(spot).is_sealed and not town.at(spot).has_pump)
+  var basin = new_basin(town)
+  for spot in sealed { basin.rain(tank_at(:cellar, spot), 100_000) }  // That's 80 cm.
+  _ = run_season(edit basin, town, Storm { kind: :soaker, millimeters: 0 })
+
+  // A cellar loses 150 liters in each of 240 dry steps.
+  for spot in sealed { expect basin.tanks[tank_at(:cellar, spot)].liters == 64_000 }
+}
+
 test "the first water table stays out of the lowest cellars" {
   town = found(1200)
   marks = marks_after(town, Storm { kind: :soaker, millimeters: 0 })
