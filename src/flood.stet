@@ -21,6 +21,11 @@ pub fn Flood.new(edit water: Basin, town: Town, storm: Storm) -> Flood {
   claim result.account.rain
     == result.account.stored + result.account.evaporated + result.account.carried_out
 
+  // Each part of the account is what really happened to the water.
+  claim water.evaporated == old water.evaporated + result.account.evaporated
+  claim water.carried_out == old water.carried_out + result.account.carried_out
+  claim result.town == town and result.storm == storm
+
   before = copy water
   marks = run_season(edit water, town, storm)
   account = Account {

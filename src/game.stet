@@ -5,7 +5,7 @@ import ./grid { Spot }
 import ./plumbing { new_basin, tank_at }
 import ./town { Lot, Town }
 import ./water { Basin }
-import ./weather { Season, storm_before_term, storm_in, term_seasons }
+import ./weather { Season, Storm, storm_before_term, storm_in, term_seasons }
 import ./works { Dollars, Job, Refusal, carry_out, obstacle, price }
 
 pub const allowance = 60_000
@@ -92,11 +92,22 @@ fn Game.has_new_work(self) -> Bool {
   }
 }
 
+// Only claims use this.
+fn after_season(water: Basin, town: Town, storm: Storm) -> (Basin, Flood) {
+  var after = copy water
+  flood = Flood(edit after, town, storm)
+  (after, flood)
+}
+
 pub fn Game.end_season(edit self) {
   require not @is_over()
   claim @season == old @season + 1
   claim @water.rained == old @water.rained + @latest.account.rain
   claim @money == old @money + if @is_over() { 0 } else { allowance }
+
+  // The water that was there goes through this season's storm, in the town as it now stands.
+  claim @town == old @town and @number == old @number
+  claim (@water, @latest) == after_season(old @water, @town, storm_in(@number, old @season))
 
   storm = storm_in(@number, @season)
   @latest_without_work = none

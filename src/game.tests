@@ -55,12 +55,15 @@ test "whatever is ordered, all the rain that fell is somewhere" (number: u32, mo
   var game = Game(number)
   var expected = game.water.tanks.sum(tank => tank.liters)
   for move in moves {
+    before = copy game.water
     match move {
       :order(job, spot) => game.order(job, spot) catch _ {}
       :end_season => {
         game.end_season()
         Flood { storm, account, .. } = game.latest
         expected += storm.millimeters * 140_000 - account.evaporated - account.carried_out
+        expect account.evaporated == game.water.evaporated - before.evaporated
+        expect account.carried_out == game.water.carried_out - before.carried_out
       }
     }
 

@@ -3,7 +3,16 @@ import cli
 import io
 import ./game { Game }
 import ./session { respond }
+import ./storm { run_season }
 import ./story
+import ./water { Basin }
+
+// Water moves only in a season's run, so the claims on that cover the whole game.
+claim never uses Basin.rain except [run_season]
+claim never uses Basin.evaporate except [run_season]
+claim never uses Basin.flow except [run_season]
+claim never uses Basin.spill except [run_season]
+claim never uses Basin.pump except [run_season]
 
 // Manage a town built over a forgotten stream. Type `help` in the game for its commands.
 data Options {

@@ -19,6 +19,16 @@ test "the printed account adds up, whether the valley gains water or loses it" {
   expect has_gained and has_lost
 }
 
+test "each part of the account is printed under its own name" {
+  expect rain_account(Account { rain: 9000, stored: 500, evaporated: 1500, carried_out: 7000 }) == [
+    "Of 9,000 liters of rain, 7,000 were carried out of town,",
+    "1,500 evaporated, and 500 are stored in the valley.",
+  ]
+
+  expect rain_account(Account { rain: 9000, stored: -500, evaporated: 1500, carried_out: 8000 })[1]
+    == "1,500 evaporated, and the valley gave up 500 that it had stored."
+}
+
 test "the listed damages add up to the total, worst first" (number: u32) {
   lines = damage_report(Game(number).latest, 70)
   costs = lines[1..].map(line => numbers_in([line])[1])

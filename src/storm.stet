@@ -1,7 +1,8 @@
 // Runs one season's water: the storm, the days of draining after it, and the dry weeks.
 import ./grid { Spot, all_spots, spot_count }
 import ./plumbing {
-  Layer, Plumbing, hills, is_way_out, may_flow, may_pump, plumb, respects_seal, tank_at, tank_count,
+  Layer, Plumbing, hills, is_in, is_way_out, may_flow, may_pump, plumb, respects_seal, tank_at,
+  tank_count,
 }
 import ./town { Town }
 import ./water { Basin, Liters }
@@ -88,9 +89,17 @@ fn move_for_a_step(edit basin: Basin, plumbing: Plumbing, edit marks: Watermarks
 pub fn run_season(edit basin: Basin, town: Town, storm: Storm) -> Watermarks {
   // Every millimeter puts 1,000 liters on each of 70 lots, and as much again on the hills.
   claim basin.rained == old basin.rained + storm.millimeters * 140_000
-  claim if town.lots.all(lot => not lot.has_pump) { Basin.pump never called }
+
+  // Rain lands outdoors, and no work changes how fast a tank dries.
+  claim before Basin.rain(_, at, _) { is_in(:surface, at) or at == hills }
+  claim before Basin.evaporate(_, at, most) {
+    every layer: Layer {
+      if is_in(layer, at) { most == evaporation(layer) }
+    }
+  }
 
   // Only the cellars that have a pump are pumped, and that's in each of the 500 steps.
+  claim if town.lots.all(lot => not lot.has_pump) { Basin.pump never called }
   claim before Basin.pump(_, from, to, liters) { may_pump(town, from, to, liters) }
   claim Basin.pump.calls.size == 500 * plumb(town).pumps.size
 

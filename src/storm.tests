@@ -30,6 +30,17 @@ test "exactly the storm's rain falls, on 70 lots and as much again of hills" (
     == storm.millimeters * 140_000
 }
 
+test "a storm's rain falls evenly on the lots, and half of it on the hills" (storm: Storm) {
+  dry = new_basin(found(1))
+  var basin = copy dry
+  for step in 0..storm.kind.steps { rain_for_a_step(edit basin, storm, step) }
+  gains = List.filled_by(tank_count, at => basin.tanks[at].liters - dry.tanks[at].liters)
+  expect gains
+    == List.filled(70, storm.millimeters * 1000)
+      + List.filled(280, 0)
+      + [storm.millimeters * 70_000]
+}
+
 // This is twice the energy that it would take to lift all the water from the river's level.
 fn energy(basin: Basin) -> i128 {
   var total = i128(0)
