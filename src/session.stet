@@ -34,6 +34,11 @@ fn refusal_text(game: Game, job: Job, refusal: Refusal) -> Text {
 }
 
 fn work_done(game: Game, job: Job, spot: Spot) -> Text {
+  // A new hole's soil and reading are printed as they are.
+  claim if job == :hole and hole_reading(game, spot) is some(reading) {
+    result == "{soil_finding(game.town.at(spot).soil)} {reading}"
+  }
+
   lot = game.town.at(spot)
   match job {
     :hole => {

@@ -77,6 +77,12 @@ fn move_for_a_step(edit basin: Basin, plumbing: Plumbing, edit marks: Watermarks
   claim Basin.pump.calls.size == plumbing.pumps.size
   claim every pump in plumbing.pumps { Basin.pump(_, pump.from, pump.to, pump.liters) called }
 
+  // Each high-water mark rises to meet the water, and no further.
+  claim marks.peaks.size == old marks.peaks.size
+  claim every at, tank in basin.tanks {
+    marks.peaks[at] == max((old marks.peaks)[at], tank.liters * tank.rise)
+  }
+
   for link in plumbing.links {
     marks.note_flow(link.from, link.to, basin.flow(link.from, link.to, link.gap))
   }

@@ -87,6 +87,20 @@ test "a step's pumps take 800 liters from each cellar that has one, or what's th
   expect basin.tanks.map(tank => Int(tank.liters)) == expected
 }
 
+test "a season's marks are each tank's highest water in any of its 500 steps" (number: u32) {
+  town = busy_town(number)
+  plumbing = plumb(town)
+  var basin = new_basin(town), unused = no_marks(), highest = List.filled(tank_count, 0)
+  for step in 0..500 {
+    if step < 150 { rain_for_a_step(edit basin, soaker, step) }
+    if step >= 260 { dry_for_a_step(edit basin) }
+    move_for_a_step(edit basin, plumbing, edit unused)
+    for at, tank in basin.tanks { highest[at] = max(highest[at], tank.liters * tank.rise) }
+  }
+
+  expect marks_after(town, soaker).peaks == highest
+}
+
 test "with no rain, no cellar gets wet" (number: u32, kind: Kind) {
   town = found(number)
   marks = marks_after(town, Storm { kind, millimeters: 0 })
