@@ -6,7 +6,7 @@ import ./plumbing { new_basin, tank_at }
 import ./town { Lot, Town }
 import ./water { Basin }
 import ./weather { Season, Storm, storm_before_term, storm_in, term_seasons }
-import ./works { Dollars, Job, Refusal, carry_out, obstacle, price }
+import ./works { Dollars, Job, Refusal, carry_out, listed_price, obstacle, price }
 
 pub const allowance = 60_000
 pub const goal_percent = 70
@@ -30,6 +30,8 @@ pub type Game {
 }
 
 pub fn Game.new(number: u32) -> Game {
+  claim result.season == 0 and result.money == 60_000
+
   town = found(number)
   var water = new_basin(town)
   latest = Flood(edit water, town, storm_before_term)
@@ -44,14 +46,14 @@ pub fn Game.order(edit self, job: Job, spot: Spot) {
 
   // An order costs its listed price, and one that's refused changes nothing.
   claim if succeeds {
-    @money == old @money - price(job, (old @town).at(spot).use) and @money >= 0
+    @money == old @money - listed_price(job, (old @town).at(spot).use) and @money >= 0
   }
 
   claim if fails { identical(self, old self) }
   claim succeeds
     == (old @season < term_seasons
       and obstacle(old @town, job, spot) is none
-      and price(job, (old @town).at(spot).use) <= old @money)
+      and listed_price(job, (old @town).at(spot).use) <= old @money)
 
   if @is_over() { fail Refusal.term_over }
   if obstacle(@town, job, spot) is some(reason) { fail reason }
@@ -110,7 +112,7 @@ pub fn Game.end_season(edit self) {
   require not @is_over()
   claim @season == old @season + 1
   claim @water.rained == old @water.rained + @latest.account.rain
-  claim @money == old @money + if @is_over() { 0 } else { allowance }
+  claim @money == old @money + if @is_over() { 0 } else { 60_000 }
 
   // The water that was there goes through this season's storm, in the town as it now stands.
   claim @town == old @town and @number == old @number

@@ -92,6 +92,9 @@ pub fn respond(edit game: Game, line: Str) -> Reply {
   require not game.is_over()
   claim result.is_last or not game.is_over()
 
+  // Only an order or `next` changes anything, so looking and mistyping are free.
+  claim (parse(line) returns :order(_, _) | :next) or identical(game, old game)
+
   command = parse(line) catch mistake {
     return Reply { lines: ["{mistake.message}", story.status(game)] }
   }

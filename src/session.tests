@@ -39,3 +39,59 @@ test "`holes` and `look` tell the true level and crest after a storm" (number: u
   expect say(edit game, "holes")[0] == "{spot} {game.town.at(spot).soil.name.pad_end(6)} {reading}"
   expect say(edit game, "look {spot}").has("  {reading}")
 }
+
+// Gives an order in town 1, with a season's money, and returns what was charged.
+fn charge_for(line: Str) -> Int {
+  var game = Game(1)
+  _ = say(edit game, line)
+  60_000 - game.money
+}
+
+test charge_for {
+  "hole B1"  => 2000
+  "seal B1"  => 18_000
+  "pump B1"  => 12_000
+  "drain B1" => 12_000
+  "widen F4" => 25_000
+  "open A1"  => 20_000  // a yard
+  "open B1"  => 35_000  // a home
+  "open C1"  => 35_000  // a street
+  "open B3"  => 45_000  // a shop
+}
+
+test "the help lists each price beside its job" {
+  var game = Game(1)
+  help = say(edit game, "help").join(" ").words().list().join(" ")
+  expect help.contains(
+    each(
+      "hole $2,000 Shows",
+      "seal $18,000 Keeps",
+      "pump $12,000 Lifts",
+      "drain $12,000 Takes",
+      "widen $25,000 Replaces",
+      "$20,000 for open ground, $35,000 for a home, $35,000 to bridge a street, $45,000 for a shop",
+    )
+  )
+}
+
+test "`look` offers just the jobs that are accepted, at what they then cost" (
+  number: u32,
+  spot: Spot,
+) {
+  var game = Game(number), offers = List<Text>()
+  for job in Job.all {
+    var trial = copy game
+    _ = say(edit trial, "{job.name} {spot}")
+    if trial.money < 60_000 {
+      offers.push("{job.name} ${(60_000 - trial.money).with_commas()}")
+    }
+  }
+
+  expect say(edit game, "look {spot}").has("  Possible: {offers.join(", ")}")
+}
+
+test "looking, mistyping and being refused change nothing" {
+  var game = Game(1)
+  _ = say(edit game, each("help", "map", "water", "report", "holes", "b2", "", "hole", "seal A1"))
+  expect game == Game(1)
+}

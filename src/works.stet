@@ -19,6 +19,22 @@ pub table price(job: Job, use: Use) -> Dollars {
   :open  | :shop             => 45_000
 }
 
+// The prices that the player is promised. They're written out apart from the table, so that a slip
+// in either one is caught.
+pub spec fn listed_price(job: Job, use: Use) -> Int {
+  match job {
+    :hole => 2000
+    :pump | :drain => 12_000
+    :seal => 18_000
+    :widen => 25_000
+    :open => if use == :shop { 45_000 } else if use is :home | :street { 35_000 } else { 20_000 }
+  }
+}
+
+claim every job: Job {
+  every use: Use { price(job, use) == listed_price(job, use) }
+}
+
 pub type Refusal =
   | already_done
   | no_cellar
