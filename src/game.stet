@@ -6,7 +6,9 @@ import ./plumbing { new_basin, tank_at }
 import ./town { Lot, Town }
 import ./water { Basin }
 import ./weather { Season, Storm, storm_before_term, storm_in, term_seasons }
-import ./works { Dollars, Job, Refusal, carry_out, listed_price, obstacle, price }
+import ./works {
+  Dollars, Job, Refusal, after_job, carry_out, is_allowed, listed_price, obstacle, price,
+}
 
 pub const allowance = 60_000
 pub const goal_percent = 70
@@ -52,8 +54,16 @@ pub fn Game.order(edit self, job: Job, spot: Spot) {
   claim if fails { identical(self, old self) }
   claim succeeds
     == (old @season < term_seasons
-      and obstacle(old @town, job, spot) is none
+      and is_allowed(old @town, job, spot)
       and listed_price(job, (old @town).at(spot).use) <= old @money)
+
+  // What's paid for is done, on that lot alone.
+  claim if succeeds {
+    @town.lots == (old @town).lots.with_item_at(spot.index(), after_job(job, (old @town).at(spot)))
+  }
+
+  claim @town.bed == old @town.bed
+  claim identical(self, Game { ..old self, town: @town, money: @money })
 
   if @is_over() { fail Refusal.term_over }
   if obstacle(@town, job, spot) is some(reason) { fail reason }

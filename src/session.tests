@@ -95,3 +95,27 @@ test "looking, mistyping and being refused change nothing" {
   _ = say(edit game, each("help", "map", "water", "report", "holes", "b2", "", "hole", "seal A1"))
   expect game == Game(1)
 }
+
+test "each job is confirmed, and each refusal gives its own reason" {
+  var game = Game(1)
+  for _ in 0..3 { game.end_season() }
+  for (line, expected) in [
+    ("widen A2", "A2: There's no drain here to widen."),
+    ("drain A2", "A2: A drain needs another drain, a channel or the river beside it."),
+    ("pump A1", "A1: There's no cellar here."),
+    ("pump F3", "F3: You put a pump in the toyshop."),
+    ("pump F3", "F3: It already has a pump."),
+    ("drain F3", "F3: You lay a narrow drain."),
+    ("drain F3", "F3: There's already a drain here."),
+    ("widen F3", "F3: You widen the drain."),
+    ("widen F3", "F3: This drain is already wide."),
+    ("open J5", "J5: You dig through the laundry, and the old bed sees daylight."),
+    ("open J5", "J5: It's already open."),
+    ("drain J5", "J5: A channel needs no drain."),
+    ("open J4", "J4: You dig through Main Street and find silt. It's only a ditch."),
+  ] {
+    expect say(edit game, line)[0] == expected
+  }
+
+  expect say(edit game, "hole A1 A1")[1] == "A1: There's already a test hole here."
+}

@@ -59,8 +59,29 @@ fn has_outlet(town: Town, spot: Spot) -> Bool {
   spot.is_by_river() or spot.neighbors().any(near => town.at(near).can_take_drain())
 }
 
+// This reads nothing that's hidden, so a refusal can't give the bed away.
+pub spec fn is_allowed(town: Town, job: Job, spot: Spot) -> Bool {
+  lot = town.at(spot)
+  match job {
+    :hole => not lot.has_hole
+    :seal => lot.use is :home | :shop and not lot.is_sealed
+    :pump => lot.use is :home | :shop and not lot.has_pump
+    :drain => {
+      is_beside_outlet = any near in spot.neighbors() {
+        town.at(near).drain is not none or town.at(near).use == :channel
+      }
+
+      lot.drain is none and lot.use != :channel and (spot.column == 9 or is_beside_outlet)
+    }
+    :widen => lot.drain == :narrow
+    :open => lot.use != :channel
+  }
+}
+
 // Says why a job can't be done on a lot at any price, or returns none if it can.
 pub fn obstacle(town: Town, job: Job, spot: Spot) -> Refusal? {
+  claim (result is none) == is_allowed(town, job, spot)
+
   lot = town.at(spot)
   if is_done(job, lot) { return :already_done }
   match job {
@@ -72,7 +93,19 @@ pub fn obstacle(town: Town, job: Job, spot: Spot) -> Refusal? {
   }
 }
 
+pub spec fn after_job(job: Job, lot: Lot) -> Lot {
+  match job {
+    :hole => Lot { ..lot, has_hole: true }
+    :seal => Lot { ..lot, is_sealed: true }
+    :pump => Lot { ..lot, has_pump: true }
+    :drain => Lot { ..lot, drain: :narrow }
+    :widen => Lot { ..lot, drain: :wide }
+    :open => Lot { ..lot, use: :channel, is_sealed: false, has_pump: false }
+  }
+}
+
 pub fn carry_out(job: Job, edit lot: Lot) {
+  claim lot == after_job(job, old lot)
   claim is_done(job, lot)
   claim lot.soil == old lot.soil and lot.height == old lot.height
 

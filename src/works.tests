@@ -38,6 +38,22 @@ test "only a narrow drain can be widened" {
   expect obstacle(town, :widen, home) is none
 }
 
+test "a job changes only what it's for" {
+  home = found(1).at(Spot { column: 1, row: 0 })
+  (job, expected) = each(
+    (Job.hole, Lot { ..home, has_hole: true }),
+    (Job.seal, Lot { ..home, is_sealed: true }),
+    (Job.pump, Lot { ..home, has_pump: true }),
+    (Job.drain, Lot { ..home, drain: :narrow }),
+    (Job.widen, Lot { ..home, drain: :wide }),
+    (Job.open, Lot { ..home, use: :channel }),
+  )
+
+  var lot = copy home
+  carry_out(job, edit lot)
+  expect lot == expected
+}
+
 test "opening a lot shows its soil, and takes away its building and pump" {
   var town = found(1)
   home = spot_of(town, :home)
