@@ -144,8 +144,22 @@ pub fn Game.end_season(edit self) {
 
 // The share of the idle town's damage that the player has prevented, in whole percent.
 pub fn Game.percent_prevented(self) -> Int {
+  // Rounding never carries a chief up to the goal, or down from it.
+  claim (result >= 70) == (@idle_damage > 0 and 10 * @damage <= 3 * @idle_damage)
+
+  // The share is rounded toward zero.
+  spec prevented = 100 * (@idle_damage - @damage)
+  claim if @idle_damage > 0 {
+    (result * @idle_damage).abs() <= prevented.abs()
+      and (prevented - result * @idle_damage).abs() < @idle_damage
+  }
+
   if @idle_damage == 0 { 0 } else { (@idle_damage - @damage) * 100 / @idle_damage }
 }
 
 // Whether every lot of the old bed is open to the sky.
-pub fn Game.stream_runs_free(self) -> Bool { @town.bed.all(spot => @town.at(spot).use == :channel) }
+pub fn Game.stream_runs_free(self) -> Bool {
+  claim result == (@town.bed.count(spot => @town.at(spot).use != :channel) == 0)
+
+  @town.bed.all(spot => @town.at(spot).use == :channel)
+}

@@ -48,6 +48,32 @@ test "a season's work is compared with the same storm without it" {
   expect game.idle_damage == untouched.damage
 }
 
+test "the stream runs free only once its last lot is open, whichever that is" (number: u32) {
+  var game = Game(number)
+  game.money = 1_000_000
+  bed = copy game.town.bed
+  for last in bed {
+    var trial = copy game
+    for spot in bed.filter(each => each != last) { trial.order(:open, spot) }
+    expect not trial.stream_runs_free()
+    trial.order(:open, last)
+    expect trial.stream_runs_free()
+  }
+}
+
+fn percent_for(damage: Dollars, idle_damage: Dollars) -> Int {
+  Game { ..Game(1), damage, idle_damage }.percent_prevented()
+}
+
+test percent_for {
+  0, 0       => 0
+  0, 1000    => 100
+  300, 1000  => 70
+  301, 1000  => 69
+  1009, 1000 => 0
+  1019, 1000 => -1
+}
+
 type Move = order(Job, Spot) | end_season
 type Moves = List<Move> where it.size <= 12
 

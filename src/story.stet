@@ -93,8 +93,15 @@ table judgment(percent: Int, stream_runs_free: Bool) -> Str {
   _              | false => "You're dismissed. The town would have been drier with no chief at all."
 }
 
+pub proof fn endings_are_earned(percent: Int, is_free: Bool) {
+  spec words = judgment(percent, is_free)
+  claim words.starts_with("They name") == (percent >= 85 and is_free)
+  claim (words.starts_with("They name") or words.starts_with("You keep the job")) == (percent >= 70)
+}
+
 pub fn verdict(game: Game) -> List<Text> {
   proved require game.is_over()
+  claim result[result.size - 3] == judgment(game.percent_prevented(), game.stream_runs_free())
 
   opened = game.town.bed.count(spot => game.town.at(spot).use == :channel)
   heading("The council meets") + bed_map(game) + [
@@ -110,4 +117,21 @@ pub fn verdict(game: Game) -> List<Text> {
 test "the job is kept exactly when the goal is met" (percent: Int, stream_runs_free: Bool) {
   words = judgment(percent, stream_runs_free)
   expect (words.starts_with("You keep") or words.starts_with("They name")) == (percent >= 70)
+}
+
+test "each ending begins at its own share" {
+  for (percent, is_free, opening) in [
+    (85, true, "They name the stream"),
+    (84, true, "You keep the job. Children"),
+    (70, true, "You keep the job. Children"),
+    (69, true, "The stream is free, but"),
+    (100, false, "You keep the job. But"),
+    (69, false, "The council thanks you"),
+    (40, false, "The council thanks you"),
+    (39, false, "You're dismissed. Your files"),
+    (0, false, "You're dismissed. Your files"),
+    (-1, false, "You're dismissed. The town"),
+  ] {
+    expect judgment(percent, is_free).starts_with(opening)
+  }
 }
