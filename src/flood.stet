@@ -60,7 +60,24 @@ pub fn Flood.depth_at(self, spot: Spot) -> Int {
   centimeters(@marks.peak(:cellar, spot))
 }
 
-pub fn Flood.damage_at(self, spot: Spot) -> Dollars { cost(@town.at(spot).use, @depth_at(spot)) }
+// The rule in NOTES.md, for a high-water mark in micrometers. It shares nothing with the code.
+pub spec fn damage_by_rule(use: Use, mark: Int) -> Int {
+  depth = (mark + 5000).floor_div(10_000)
+  match use {
+    :home if depth >= 2 => 1000 + 150 * depth
+    :shop if depth >= 2 => 2000 + 250 * depth
+    :street if depth >= 10 => 100 * depth
+    else => 0
+  }
+}
+
+pub fn Flood.damage_at(self, spot: Spot) -> Dollars {
+  spec use = @town.at(spot).use
+  claim result
+    == damage_by_rule(use, @marks.peak(if use is :home | :shop { :cellar } else { :surface }, spot))
+
+  cost(@town.at(spot).use, @depth_at(spot))
+}
 
 pub fn Flood.damage(self) -> Dollars { all_spots.sum(spot => @damage_at(spot)) }
 
@@ -72,7 +89,7 @@ pub fn Flood.victims(self) -> List<Spot> {
 // Deeper water never costs less.
 pub proof fn deeper_is_worse(use: Use, shallow: Int, deep: Int) {
   require shallow <= deep
-  claim cost(use, shallow) <= cost(use, deep)
+  claim damage_by_rule(use, shallow) <= damage_by_rule(use, deep)
 }
 
 test cost {

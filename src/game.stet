@@ -33,6 +33,8 @@ pub type Game {
 
 pub fn Game.new(number: u32) -> Game {
   claim result.season == 0 and result.money == 60_000
+  claim result.idle_town == result.town and result.idle_water == result.water
+  claim result.damage == 0 and result.idle_damage == 0
 
   town = found(number)
   var water = new_basin(town)
@@ -127,6 +129,12 @@ pub fn Game.end_season(edit self) {
   // The water that was there goes through this season's storm, in the town as it now stands.
   claim @town == old @town and @number == old @number
   claim (@water, @latest) == after_season(old @water, @town, storm_in(@number, old @season))
+
+  // The yardstick is the same storm in a town where nothing is ever done.
+  spec idle = after_season(old @idle_water, old @idle_town, storm_in(old @number, old @season))
+  claim @idle_town == old @idle_town and @idle_water == idle.0
+  claim @idle_damage == old @idle_damage + idle.1.damage()
+  claim @damage == old @damage + @latest.damage()
 
   storm = storm_in(@number, @season)
   @latest_without_work = none

@@ -42,3 +42,14 @@ test "the water map gives each damaged cellar's depth in its own place" (number:
     expect shown == if depth >= 2 { some(depth) } else { none }
   }
 }
+
+test "the water map gives the depth on the surface from 3 cm, in its own place" (number: u32) {
+  var game = Game(number)
+  for _ in 0..2 { game.end_season() }  // The second storm is a cloudburst.
+  map = water_maps(game.latest)
+  for spot in all_spots {
+    shown = map[2 + spot.row][48 + 3 * spot.column..][..3].trim().to_int()
+    depth = (game.latest.marks.peak(:surface, spot) + 5000) / 10_000
+    expect shown == if depth >= 3 { some(depth) } else { none }
+  }
+}

@@ -1,3 +1,6 @@
+import ./plumbing { tank_at, tank_count }
+import ./storm { Watermarks }
+
 fn numbers_in(lines: [Text]) -> List<Int> {
   lines.join(" ")
     .words()
@@ -34,6 +37,50 @@ test "the listed damages add up to the total, worst first" (number: u32) {
   costs = lines[1..].map(line => numbers_in([line])[1])
   expect costs.reversed().is_sorted()
   expect numbers_in(lines[..1]) == [costs.sum(), costs.size]
+}
+
+// A storm in town 1 that left no mark anywhere.
+fn dry_flood() -> Flood {
+  Flood {
+    ..Game(1).latest,
+    marks: Watermarks { peaks: List.filled(tank_count, 0), inflows: List.filled(tank_count, 0) },
+  }
+}
+
+test "the report gives each lot's depth, its cost and how the water came in" {
+  var flood = dry_flood()
+  expect damage_report(flood, 70) == ["No damage. Not one cellar is wet."]
+
+  marks: List<(Str, Layer, Layer?, Int)> = [
+    ("F3", :cellar, :pipe, 400_000),
+    ("E3", :cellar, :surface, 300_000),
+    ("F1", :cellar, :ground, 200_000),
+    ("F2", :cellar, :ground, 100_000),
+    ("E2", :cellar, none, 15_000),
+    ("D2", :cellar, none, 14_999),    // This is only damp.
+    ("J7", :surface, none, 500_000),  // A home is damaged only through its cellar.
+    ("A4", :surface, none, 95_000),
+    ("B4", :surface, none, 94_999),  // This street is still open.
+  ]
+
+  for (name, layer, source, depth) in marks {
+    spot = Spot.parse(name) else panic("it's on the map")
+    flood.marks.peaks[tank_at(layer, spot)] = depth
+    if source is some(from) { flood.marks.inflows[tank_at(from, spot)] = 1 }
+    if name == "F2" { flood.town.at(spot).is_sealed = true }
+  }
+
+  expect damage_report(flood, 70) == [
+    "Damage: $30,300 on 6 lots.",
+    "  F3 the toyshop          40 cm up the floor drain  $12,000",
+    "  E3 the tailor           30 cm down the steps       $9,500",
+    "  F1 the Baptiste house   20 cm through the walls    $4,000",
+    "  F2 the Costa house      10 cm over the seal        $2,500",
+    "  E2 the Varga house       2 cm left from before     $1,300",
+    "  A4 Main Street          10 cm over the road        $1,000",
+  ]
+
+  expect damage_report(flood, 2)[3..] == ["  and 4 more. `report` lists them all."]
 }
 
 test "a printed reading is within half a centimeter of the groundwater" (number: u32, spot: Spot) {

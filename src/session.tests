@@ -146,3 +146,19 @@ test "the best ending takes the whole bed, and one buried lot is enough to miss 
   expect all_but_one.contains(" 5 *** ~~~   .   .   .   .   .   . ~~~ ~~~\n")
   expect all_but_one.contains("You keep the job. But on quiet nights")
 }
+
+test "the score after a storm sets the damage so far against the idle town's" {
+  var game = Game(1), idle = Game(1), total = 0, idle_total = 0, lines = List<Text>()
+  _ = say(edit game, "widen F4 G4")
+  for _ in 0..2 {
+    lines = say(edit game, "next")
+    idle.end_season()
+    total += game.latest.damage()
+    idle_total += idle.latest.damage()
+  }
+
+  expect lines.has(
+    "Damage so far: ${total.with_commas()}, against ${idle_total.with_commas()} with no work. "
+      + "{100 * (idle_total - total) / idle_total}% prevented."
+  )
+}
