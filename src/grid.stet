@@ -16,6 +16,12 @@ pub const all_spots: List<Spot> =
 
 pub fn Spot.index(self) -> SpotIndex { @row * columns + @column }
 
+pub proof fn is_listed(spot: Spot) {
+  claim all_spots[spot.index()] == spot
+
+  prove all_spots[spot.index()].index() == spot.index()
+}
+
 pub fn column_name(column: Column) -> Char { Char('A' + u8(column)) }
 
 Spot is Shown {
