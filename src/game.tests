@@ -1,4 +1,6 @@
 import ./grid { all_spots }
+import ./session { respond }
+import ./story
 
 fn Game.wettest_cellar(self) -> Spot {
   all_spots.max_by(spot => @latest.marks.peak(:cellar, spot)) else panic("a town has lots")
@@ -94,5 +96,39 @@ test "whatever is ordered, all the rain that fell is somewhere" (number: u32, mo
     }
 
     expect game.water.tanks.sum(tank => tank.liters) == expected
+  }
+}
+
+// Gives the town another's bed, and that one's soil wherever nobody has dug.
+fn swap_secrets(edit town: Town, other: Town) {
+  town.bed = copy other.bed
+  for at, edit lot in town.lots {
+    if not lot.has_hole and lot.use != :channel { lot.soil = other.lots[at].soil }
+  }
+}
+
+// The water is left alone, since that's the clue that the player is meant to have.
+test "nothing that's printed depends on the bed or on undug soil" (number: u32, spot: Spot) {
+  var game = Game(number)
+  game.money = 1_000_000
+  game.order(:hole, spot)
+  game.order(:open, all_spots[(spot.index() + 1) % 70])
+  game.end_season()
+
+  var twin = copy game
+  other = found(number +% 1)
+  swap_secrets(edit twin.town, other)
+  swap_secrets(edit twin.latest.town, other)
+  if edit twin.latest_without_work is some(flood) { swap_secrets(edit flood.town, other) }
+  expect story.briefing(game) == story.briefing(twin)
+  expect story.storm_news(game) == story.storm_news(twin)
+
+  everywhere = all_spots.map(each => "{each}").join(" ")
+  orders = ["look", "seal", "pump", "drain", "widen", "open"].map(verb => "{verb} {everywhere}")
+  for line in orders + ["map", "water", "report", "holes", "help", "quit"] {
+    // There's enough for one lot of any job but `open`, which would dig.
+    game.money = if line.starts_with("open") { 19_000 } else { 25_000 }
+    twin.money = game.money
+    expect respond(edit game, line) == respond(edit twin, line)
   }
 }

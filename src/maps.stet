@@ -49,6 +49,15 @@ fn lower_line(lot: Lot, spot: Spot) -> Text {
   centered(marks, lot_width)
 }
 
+// A lot that nobody has dug is drawn the same whatever lies under it.
+pub proof fn soil_is_not_drawn(lot: Lot, spot: Spot, was_damaged: Bool, other: Soil) {
+  require not lot.has_hole and lot.use != :channel
+
+  spec twin = Lot { ..lot, soil: other }
+  claim upper_line(lot, spot, was_damaged) == upper_line(twin, spot, was_damaged)
+  claim lower_line(lot, spot) == lower_line(twin, spot)
+}
+
 fn trimmed(lines: [Text]) -> List<Text> { lines.map(line => "{line.trim_end()}") }
 
 pub fn town_map(game: Game) -> List<Text> {

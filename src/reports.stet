@@ -3,7 +3,7 @@ import ./flood { Account, Flood, centimeters }
 import ./game { Game }
 import ./grid { Spot, all_spots }
 import ./plumbing { Layer }
-import ./town { Soil, main_street_row }
+import ./town { Lot, Soil, Town, main_street_row }
 import ./works { Job, obstacle, price }
 
 const backed_up_pipe = 70  // centimeters of water, which is enough to reach the lowest cellars
@@ -166,4 +166,16 @@ pub fn lot_report(game: Game, spot: Spot) -> List<Text> {
   offers = jobs.map(job => "{job.name} {dollars(price(job, lot.use))}")
   if not offers.is_empty() { lines.push("  Possible: {offers.join(", ")}") }
   lines
+}
+
+spec fn look_alike(town: Town, twin: Town) -> Bool {
+  every at, lot in town.lots { twin.lots[at] == Lot { ..lot, soil: twin.lots[at].soil } }
+}
+
+// What `look` says of a lot that nobody has dug doesn't depend on the bed, or on any lot's soil.
+pub proof fn look_keeps_the_secret(game: Game, twin: Game, spot: Spot) {
+  require not game.town.at(spot).has_hole and game.town.at(spot).use != :channel
+  require look_alike(game.town, twin.town) and look_alike(game.latest.town, twin.latest.town)
+  require game.latest.marks == twin.latest.marks
+  claim lot_report(game, spot) == lot_report(twin, spot)
 }
