@@ -101,6 +101,47 @@ test "the hills feed the whole bed, and neighbors share the layers that both hav
   }
 }
 
+test "a lot's layers are joined by what stands on it, and by its drain" (number: u32) {
+  town = busy_town(number)
+  plumbing = plumb(town)
+  for spot in all_spots {
+    lot = town.at(spot)
+    (has_drain, is_open) = (lot.drain is not none, lot.use == :channel)
+    ways: List<(Layer, Layer, Bool)> = [
+      (:surface, :ground, true),
+      (:surface, :cellar, lot.has_cellar()),
+      (:surface, :pipe, has_drain),
+      (:surface, :channel, is_open),
+      (:ground, :cellar, lot.has_cellar()),
+      (:ground, :pipe, has_drain and lot.use != :street),
+      (:ground, :channel, is_open),
+      (:cellar, :pipe, lot.has_cellar() and has_drain and not lot.is_sealed),
+      (:cellar, :channel, is_open),
+      (:pipe, :channel, is_open),
+    ]
+
+    for (a, b, is_joined) in ways {
+      expect plumbing.joins(tank_at(a, spot), tank_at(b, spot)) == is_joined
+    }
+  }
+}
+
+// Levels are measured from these floors, so "lower" means nothing if they're wrong.
+test "each tank lies where its lot says, and only the ground starts wet" (number: u32, spot: Spot) {
+  town = found(number)
+  lot = town.at(spot)
+  tanks = new_basin(town).tanks
+  [surface, ground, cellar, pipe, channel] =
+    Layer.all.map(layer => tanks[tank_at(layer, spot)]) else panic("there are five layers")
+  expect surface.floor == lot.height and cellar.floor == lot.cellar_floor
+  expect ground.floor < pipe.floor < cellar.floor < surface.floor < tanks[hills].floor
+  expect ground.floor < ground.level() < cellar.floor
+  expect [surface, cellar, pipe, channel, tanks[hills]].all(tank => tank.liters == 0)
+
+  // A channel is deep on the old bed, and a mere ditch elsewhere.
+  expect if lot.soil == :gravel { channel.floor < pipe.floor } else { channel.floor > cellar.floor }
+}
+
 test "a seal closes the floor drain" {
   var town = found(1)
   home = first_home(town)

@@ -155,6 +155,18 @@ test "water that's sealed into a cellar stays there until it evaporates" (number
   for spot in sealed { expect basin.tanks[tank_at(:cellar, spot)].liters == 64_000 }
 }
 
+test "water that leaves a cellar doesn't count against what came in" {
+  var marks = no_marks()
+  spot = Spot { column: 4, row: 2 }
+  expect marks.main_source(spot) is none
+
+  for (source, liters) in [(Layer.pipe, 50), (Layer.ground, 40), (Layer.pipe, -30)] {
+    marks.note_flow(tank_at(source, spot), tank_at(:cellar, spot), liters)
+  }
+
+  expect marks.main_source(spot) == :pipe
+}
+
 test "the first water table stays out of the lowest cellars" {
   town = found(1200)
   marks = marks_after(town, Storm { kind: :soaker, millimeters: 0 })
