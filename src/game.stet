@@ -136,6 +136,12 @@ pub fn Game.end_season(edit self) {
   claim @idle_damage == old @idle_damage + idle.1.damage()
   claim @damage == old @damage + @latest.damage()
 
+  // A season's work is set against the same water and storm, in the town as it was before.
+  claim (@latest_without_work is not none) == (old self).has_new_work()
+  claim if @latest_without_work is some(without) {
+    without == after_season(old @water, old @latest.town, @latest.storm).1
+  }
+
   storm = storm_in(@number, @season)
   @latest_without_work = none
   if @has_new_work() {

@@ -50,6 +50,17 @@ test "a season's work is compared with the same storm without it" {
   expect game.idle_damage == untouched.damage
 }
 
+test "the comparison leaves out only this season's work, and a quiet season has none" {
+  var game = Game(1)
+  game.order(:seal, Spot { column: 5, row: 2 })
+  game.end_season()
+  var rested = copy game
+  game.order(:pump, Spot { column: 4, row: 2 })
+  game.end_season()
+  rested.end_season()
+  expect game.latest_without_work == rested.latest and rested.latest_without_work is none
+}
+
 test "the stream runs free only once its last lot is open, whichever that is" (number: u32) {
   var game = Game(number)
   game.money = 1_000_000

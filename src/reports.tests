@@ -83,6 +83,28 @@ test "the report gives each lot's depth, its cost and how the water came in" {
   expect damage_report(flood, 2)[3..] == ["  and 4 more. `report` lists them all."]
 }
 
+test "every lot counts toward the total" (spot: Spot) {
+  var flood = dry_flood()
+  flood.town.at(spot).use = :home
+  flood.marks.peaks[tank_at(:cellar, spot)] = 100_000
+  expect flood.damage() == 2500 and flood.victims() == [spot]
+}
+
+test "side effects give both depths, and leave out a change of under 2 cm" {
+  var with_work = dry_flood(), without = dry_flood()
+  for (column, now, otherwise) in [(3, 9, 8), (4, 0, 20), (5, 12, 10)] {
+    cellar = tank_at(:cellar, Spot { column, row: 1 })
+    with_work.marks.peaks[cellar] = now * 10_000
+    without.marks.peaks[cellar] = otherwise * 10_000
+  }
+
+  expect side_effects(with_work, without) == [
+    "This season's work saved $3,550 in this storm.",
+    "  E2 the Varga house       0 cm instead of 20: drier",
+    "  F2 the Costa house      12 cm instead of 10: WETTER",
+  ]
+}
+
 test "a printed reading is within half a centimeter of the groundwater" (number: u32, spot: Spot) {
   var game = Game(number)
   game.order(:hole, spot)
