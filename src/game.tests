@@ -87,6 +87,13 @@ test percent_for {
   1019, 1000 => -1
 }
 
+test "the score and the verdict print the share as it is, even if it's a loss" {
+  game = Game { ..Game(1), season: 12, damage: 1250, idle_damage: 1000 }
+  expect story.storm_news(game)
+    .has("Damage so far: $1,250, against $1,000 with no work. 25% worse.")
+  expect story.verdict(game).has("You prevented -25% of the damage, and the goal was 70%.")
+}
+
 type Move = order(Job, Spot) | end_season
 type Moves = List<Move> where it.size <= 12
 

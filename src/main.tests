@@ -48,6 +48,15 @@ test "every storm brings its maps and reports, and the twelfth a verdict" with s
   })
 }
 
+test "every line of every reply is printed" with scenarios {
+  with_tool(() => {
+    input: List<Text> = ["help", "hole J4 J5", "seal F3", "next", "report"]
+    var game = Game(1), expected = ""
+    for line in input { expected += respond(edit game, line).lines.join("\n") + "\n" }
+    expect replies(input.join("\n")) == expected
+  })
+}
+
 test "every command's output fits in 80 columns" with scenarios {
   with_tool(() => {
     input =

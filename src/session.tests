@@ -1,3 +1,5 @@
+import ./reports { side_effects }
+
 type FewSeasons = Int where 0 <= it <= 2
 
 fn say(edit game: Game, line: Str) -> List<Text> { respond(edit game, line).lines }
@@ -161,4 +163,65 @@ test "the score after a storm sets the damage so far against the idle town's" {
     "Damage so far: ${total.with_commas()}, against ${idle_total.with_commas()} with no work. "
       + "{100 * (idle_total - total) / idle_total}% prevented."
   )
+}
+
+test "each storm is the one forecast, and its news is of the town with the work done" (
+  number: u32,
+) {
+  var game = Game(number)
+  opening = say(edit game, "next")
+  _ = say(edit game, "widen G5")
+  news = say(edit game, "next").join("\n")
+
+  // The second season always has a cloudburst.
+  latest = copy game.latest
+  expect opening.has("Forecast: a cloudburst, 34 to 50 mm.")
+    and 34 <= latest.storm.millimeters <= 50
+  expect news.contains("--- {latest.storm.millimeters} mm falls in a cloudburst ---")
+  without = game.latest_without_work else panic("a drain was widened")
+  for part in [
+    water_maps(latest),
+    damage_report(latest, 5),
+    side_effects(latest, without),
+    rain_account(latest.account),
+    town_map(game),
+  ] {
+    expect news.contains(part.join("\n"))
+  }
+}
+
+test "`map`, `water` and `report` each show their own page, and the report every lot" {
+  var game = Game(1)
+  latest = copy game.latest
+  (line, page) = each(
+    ("map", town_map(game)),
+    ("water", water_maps(latest)),
+    ("report", damage_report(latest, 70) + pipe_report(latest) + rain_account(latest.account)),
+  )
+
+  expect say(edit game, line) == page + ["[Season 1 of 12, $60,000 to spend] Your orders?"]
+}
+
+test "`look` gives a lot's measures, its work and its water" {
+  var game = Game(1)
+  _ = say(edit game, "seal F3")
+  _ = say(edit game, "pump F3")
+  _ = say(edit game, "drain F3")
+  expect say(edit game, "look F3")[..6] == [
+    "F3: the toyshop, 401 cm above the river.",
+    "  The cellar is 191 cm deep. It's sealed. It has a pump.",
+    "  A narrow drain runs here.",
+    "  Nobody has dug here.",
+    "  The last storm left 47 cm of water here.",
+    "  Possible: hole $2,000, widen $25,000, open $45,000",
+  ]
+}
+
+test "each of several holes is read on its own lot" {
+  var game = Game(1)
+  (j4, j5) = (Spot { column: 9, row: 3 }, Spot { column: 9, row: 4 })
+  expect say(edit game, "hole J4 J5")[..2] == [
+    "J4: Flood silt. The old bed is on a lot next door. {true_reading(game, j4)}.",
+    "J5: River gravel! This is the old bed. {true_reading(game, j5)}.",
+  ]
 }
