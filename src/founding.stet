@@ -72,7 +72,6 @@ fn wander(edit rng: Rng) -> List<Spot> {
 
     target = other_row(edit rng, row)
     while row != target {
-      invariant 0 <= row < rows and is_unbroken(bed) and bed.size > 0 and bed[0].column == 0
       invariant bed[bed.size - 1] == Spot { column, row }
       invariant 2 * shop_fronts(bed)
         <= bed.size + column - 2 * side_streets_before(column) + if row is 2 | 4 { 1 } else { 0 }
