@@ -50,7 +50,7 @@ test "every storm brings its maps and reports, and the twelfth a verdict" with s
 
 test "every line of every reply is printed" with scenarios {
   with_tool(() => {
-    input: List<Text> = ["help", "hole J4 J5", "seal F3", "next", "report"]
+    input: List<Text> = ["help", "hole J4 J5", "seal F3", "next", "report", "b2 ".repeat(50)]
     var game = Game(1), expected = ""
     for line in input { expected += respond(edit game, line).lines.join("\n") + "\n" }
     expect replies(input.join("\n")) == expected

@@ -95,6 +95,9 @@ pub fn respond(edit game: Game, line: Str) -> Reply {
   // Only an order or `next` changes anything, so looking and mistyping are free.
   claim (parse(line) returns :order(_, _) | :next) or identical(game, old game)
 
+  // No line but `next` touches the water, however many orders it holds.
+  claim (parse(line) returns :next) or game.water == old game.water
+
   command = parse(line) catch mistake {
     return Reply { lines: ["{mistake.message}", story.status(game)] }
   }
