@@ -32,7 +32,7 @@ pub type Game {
 }
 
 pub fn Game.new(number: u32) -> Game {
-  claim result.season == 0 and result.money == 60_000
+  claim result.town == found(number) and result.season == 0 and result.money == 60_000
   claim result.idle_town == result.town and result.idle_water == result.water
   claim result.damage == 0 and result.idle_damage == 0
 
