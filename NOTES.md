@@ -6,6 +6,8 @@
 - "Test holes report the true level" is read as the level of the groundwater at that lot, to the
   nearest centimeter, with no noise.
 - The spec doesn't ask for saved games, so there are none. A town's number replays it.
+- Should a term's money cover finding the bed, as well as buying it? Rule 6 is read as buying alone.
+  The dearest bed in towns 0 to 99,999 costs $695,000, which leaves enough for only 12 test holes.
 
 ## Rules that must always hold
 1. Every liter of rain is still stored somewhere, has evaporated, or was carried out of town.
@@ -25,6 +27,7 @@
 - Water in a sealed cellar stays until it evaporates or is pumped, unless it's above the seal.
 - Shops' floor drains run to the Main Street sewer, unless the lot has a drain of its own.
 - Work can't be undone, and has no running cost. Opening a lot removes its building, seal and pump.
+- An opened lot can hold water in a pit as deep as a cellar, even if it was a yard or a street.
 - If a line names several lots, each is ordered in turn, and a refusal doesn't stop the rest. If
   any name is mistyped, none is ordered.
 - `buy` means `open`, `?` means `help`, and a lot's name alone means `look`. Case doesn't matter.
