@@ -42,6 +42,17 @@ test "`holes` and `look` tell the true level and crest after a storm" (number: u
   expect say(edit game, "look {spot}").has("  {reading}")
 }
 
+test "a hole's crest is no lower than the water stood when the season began" {
+  var game = Game(8)
+  _ = say(edit game, "next")
+  expect say(edit game, "hole J5")[0].ends_with("Water stands 196 cm down.")
+
+  // From here on the water only falls.
+  _ = say(edit game, "open I5 J5")
+  _ = say(edit game, "next")
+  expect say(edit game, "holes")[0].ends_with(" 196 cm down in the last storm.")
+}
+
 // Gives an order in town 1, with a season's money, and returns what was charged.
 fn charge_for(line: Str) -> Int {
   var game = Game(1)

@@ -101,6 +101,15 @@ test "a season's marks are each tank's highest water in any of its 500 steps" (n
   expect marks_after(town, soaker).peaks == highest
 }
 
+test "a new pump doesn't erase the water that a cellar began the season with" {
+  var town = found(1), basin = new_basin(town)
+  home = Spot { column: 1, row: 0 }
+  town.at(home).has_pump = true
+  basin.rain(tank_at(:cellar, home), 2500)
+  marks = run_season(edit basin, town, Storm { kind: :soaker, millimeters: 0 })
+  expect marks.peak(:cellar, home) == 2 * centimeter
+}
+
 test "with no rain, no cellar gets wet" (number: u32, kind: Kind) {
   town = found(number)
   marks = marks_after(town, Storm { kind, millimeters: 0 })
