@@ -96,6 +96,10 @@ pub fn run_season(edit basin: Basin, town: Town, storm: Storm) -> Watermarks {
   // Every millimeter puts 1,000 liters on each of 70 lots, and as much again on the hills.
   claim basin.rained == old basin.rained + storm.millimeters * 140_000
 
+  // No mark is below the water that the season began with, or the water that it leaves.
+  claim every at, tank in old basin.tanks { result.peaks[at] >= tank.liters * tank.rise }
+  claim every at, tank in basin.tanks { result.peaks[at] >= tank.liters * tank.rise }
+
   // Rain lands outdoors, and no work changes how fast a tank dries.
   claim before Basin.rain(_, at, _) { is_in(:surface, at) or at == hills }
   claim before Basin.evaporate(_, at, most) {
