@@ -19,8 +19,9 @@
 
 ## Other rules that a player would notice
 - The hills catch as much rain as the town does, and it counts in the account. They feed the old bed.
-- A season is a storm and then dry weeks. Damage goes by the highest water in the whole season, and
-  `hole` and `holes` read the level after the dry weeks.
+- A season is a storm and then dry weeks. Damage and a hole's crest go by the highest water in the
+  whole season, which may be what it began with. `hole` and `holes` read the level after the dry
+  weeks.
 - A cellar is damaged from 2 cm: $1,000 plus $150 a centimeter for a home, and $2,000 plus $250 for
   a shop. A street is damaged from 10 cm, at $100 a centimeter. Damage doesn't come out of the budget.
 - Surface water runs down cellar steps above 6 cm, or 30 cm if the cellar is sealed.

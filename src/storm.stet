@@ -2,7 +2,6 @@
 import ./grid { Spot, all_spots, spot_count }
 import ./plumbing {
   Layer, Plumbing, hills, is_in, is_way_out, may_flow, may_pump, plumb, respects_seal, tank_at,
-  tank_count,
 }
 import ./town { Town }
 import ./water { Basin, Liters }
@@ -123,7 +122,11 @@ pub fn run_season(edit basin: Basin, town: Town, storm: Storm) -> Watermarks {
   }
 
   plumbing = plumb(town)
-  var marks = Watermarks { peaks: List.filled(tank_count, 0), inflows: List.filled(hills, 0) }
+  var marks = Watermarks {
+    peaks: basin.tanks.map(tank => tank.depth()),
+    inflows: List.filled(hills, 0),
+  }
+
   for step in 0..storm_steps + dry_steps {
     invariant basin.rained == old basin.rained + 140 * fallen(storm, step)
     invariant Basin.pump.calls.size == step * plumbing.pumps.size

@@ -1,5 +1,5 @@
 import ./founding { found }
-import ./plumbing { new_basin }
+import ./plumbing { new_basin, tank_count }
 import ./samples { busy_town }
 import ./town { Lot }
 import ./water { centimeter }
@@ -87,10 +87,13 @@ test "a step's pumps take 800 liters from each cellar that has one, or what's th
   expect basin.tanks.map(tank => Int(tank.liters)) == expected
 }
 
-test "a season's marks are each tank's highest water in any of its 500 steps" (number: u32) {
+test "a season's marks are each tank's highest water, at the start or after any step" (
+  number: u32,
+) {
   town = busy_town(number)
   plumbing = plumb(town)
-  var basin = new_basin(town), unused = no_marks(), highest = List.filled(tank_count, 0)
+  var basin = new_basin(town), unused = no_marks()
+  var highest = basin.tanks.map(tank => tank.liters * tank.rise)
   for step in 0..500 {
     if step < 150 { rain_for_a_step(edit basin, soaker, step) }
     if step >= 260 { dry_for_a_step(edit basin) }
