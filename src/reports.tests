@@ -83,6 +83,29 @@ test "the report gives each lot's depth, its cost and how the water came in" {
   expect damage_report(flood, 2)[3..] == ["  and 4 more. `report` lists them all."]
 }
 
+test "seepage that comes after the high-water mark isn't blamed for it" {
+  var game = Game(6)
+  for _ in 0..2 { game.end_season() }
+
+  // This shop is on clay, and no groundwater reaches it until the sewer has fallen again.
+  expect damage_report(game.latest, 70)
+    .has("  H5 the grocery           5 cm up the floor drain   $3,250")
+}
+
+test "a trickle over the seal isn't blamed for last season's water" {
+  var game = Game(7)
+  for _ in 0..6 {
+    for spot in game.latest.victims() {
+      game.order(:seal, spot) catch _ {}
+    }
+
+    game.end_season()
+  }
+
+  // Of 66,863 liters, 160 came in this season.
+  expect damage_line(game.latest, Spot { column: 5, row: 5 }).contains(" 53 cm left from before ")
+}
+
 test "every lot counts toward the total" (spot: Spot) {
   var flood = dry_flood()
   flood.town.at(spot).use = :home
