@@ -3,7 +3,7 @@ import ./plumbing { new_basin, tank_count }
 import ./samples { busy_town }
 import ./town { Lot }
 import ./water { centimeter }
-import ./weather { Kind }
+import ./weather { Kind, Season, storm_in }
 
 const soaker = Storm { kind: :soaker, millimeters: 70 }
 
@@ -165,6 +165,64 @@ test "water that's sealed into a cellar stays there until it evaporates" (number
 
   // A cellar loses 150 liters in each of 240 dry steps.
   for spot in sealed { expect basin.tanks[tank_at(:cellar, spot)].liters == 64_000 }
+}
+
+// A slow model of a season, which dyes the water by the layer that it entered a cellar from.
+// Returns the liters of each dye that were in each tank at its deepest. What a tank begins with is
+// its own.
+fn dyes_at_deepest(take basin: Basin, town: Town, storm: Storm) -> List<List<F64>> {
+  plumbing = plumb(town)
+  var dyes = List.filled(tank_count, List.filled(6, 0.0))
+  for at, tank in basin.tanks { dyes[at][at / 70] = F64(tank.liters) }
+  var deepest = copy dyes, most = basin.tanks.map(tank => Int(tank.liters))
+  for step in 0..500 {
+    if step < storm.kind.steps { rain_for_a_step(edit basin, storm, step) }
+    if step >= 260 { dry_for_a_step(edit basin) }
+    for link in plumbing.links {
+      liters = basin.flow(link.from, link.to, link.gap)
+      (from, to) = if liters > 0 { (link.from, link.to) } else { (link.to, link.from) }
+      if liters == 0 or to / 70 != 2 { continue }
+      shrink_to(edit dyes[to], basin.tanks[to].liters - liters.abs())
+      dyes[to][from / 70] += F64(liters.abs())
+    }
+
+    for outfall in plumbing.outfalls { basin.spill(outfall.from, outfall.gap) }
+    for pump in plumbing.pumps { basin.pump(pump.from, pump.to, pump.liters) }
+    for at in 140..210 {
+      if basin.tanks[at].liters <= most[at] { continue }
+      most[at] = basin.tanks[at].liters
+      deepest[at] = copy dyes[at]
+      shrink_to(edit deepest[at], most[at])
+    }
+  }
+
+  deepest
+}
+
+// Water that leaves takes its share of each dye.
+fn shrink_to(edit dyes: List<F64>, liters: Int) {
+  var total = 0.0
+  for dye in dyes { total += dye }
+  if total == 0.0 { return }
+  for edit dye in dyes { dye *= F64(liters) / total }
+}
+
+test "a cellar's main source brought the most of the water that it held at its deepest" (
+  number: u32,
+  season: Season,
+  is_busy: Bool,
+) {
+  town = if is_busy { busy_town(number) } else { found(number) }
+  storm = storm_in(number, season)
+  var basin = new_basin(town)
+  _ = run_season(edit basin, town, Storm { kind: :great_storm, millimeters: 100 })
+  dyes = dyes_at_deepest(basin, town, storm)
+  marks = run_season(edit basin, town, storm)
+  for spot in cellars(town) {
+    held = dyes[tank_at(:cellar, spot)]
+    blamed = held[Int(marks.main_source(spot) else :cellar)]
+    expect held.all(liters => liters < blamed + 1.0)
+  }
 }
 
 test "water that leaves a cellar doesn't count against what came in" {
