@@ -24,6 +24,8 @@
   weeks.
 - A cellar is damaged from 2 cm: $1,000 plus $150 a centimeter for a home, and $2,000 plus $250 for
   a shop. A street is damaged from 10 cm, at $100 a centimeter. Damage doesn't come out of the budget.
+- The damage report names the way in that brought the most of the water that a cellar held at its
+  deepest. It says "left from before" if more than that was there when the season began.
 - Surface water runs down cellar steps above 6 cm, or 30 cm if the cellar is sealed.
 - Water in a sealed cellar stays until it evaporates or is pumped, unless it's above the seal.
 - Shops' floor drains run to the Main Street sewer, unless the lot has a drain of its own.

@@ -41,10 +41,7 @@ test "the listed damages add up to the total, worst first" (number: u32) {
 
 // A storm in town 1 that left no mark anywhere.
 fn dry_flood() -> Flood {
-  Flood {
-    ..Game(1).latest,
-    marks: Watermarks { peaks: List.filled(tank_count, 0), inflows: List.filled(tank_count, 0) },
-  }
+  Flood { ..Game(1).latest, marks: Watermarks { peaks: List.filled(tank_count, 0) } }
 }
 
 test "the report gives each lot's depth, its cost and how the water came in" {
@@ -66,7 +63,7 @@ test "the report gives each lot's depth, its cost and how the water came in" {
   for (name, layer, source, depth) in marks {
     spot = Spot.parse(name) else panic("it's on the map")
     flood.marks.peaks[tank_at(layer, spot)] = depth
-    if source is some(from) { flood.marks.inflows[tank_at(from, spot)] = 1 }
+    flood.marks.sources[spot.index()] = source
     if name == "F2" { flood.town.at(spot).is_sealed = true }
   }
 

@@ -1,7 +1,9 @@
 // Runs one season's water: the storm, the days of draining after it, and the dry weeks.
 import ./grid { Spot, all_spots, spot_count }
+import ./mixture { Mixture }
 import ./plumbing {
-  Layer, Plumbing, hills, is_in, is_way_out, may_flow, may_pump, plumb, respects_seal, tank_at,
+  Layer, Link, Plumbing, hills, is_in, is_way_out, may_flow, may_pump, plumb, respects_seal,
+  tank_at,
 }
 import ./town { Town }
 import ./water { Basin, Liters }
@@ -24,23 +26,33 @@ table evaporation(layer: Layer) -> Liters {
 
 // What a storm left behind to be measured.
 pub data Watermarks {
-  peaks: List<Int>,    // the greatest depth in each tank, in micrometers
-  inflows: List<Int>,  // the liters that ran from each tank into a cellar, by `inflow_index`
-}
+  peaks: List<Int>,  // the greatest depth in each tank, in micrometers
 
-fn inflow_index(source: Layer, cellar: Spot) -> Size { tank_at(source, cellar) }
+  // For each lot, its cellar's water now, and the main source of that water at its peak.
+  mixtures: List<Mixture> = List.filled(spot_count, Mixture()),
+  sources: List<Layer?> = List.filled(spot_count, none),
+}
 
 pub fn Watermarks.peak(self, layer: Layer, spot: Spot) -> Int { @peaks[tank_at(layer, spot)] }
 
-// Where most of a cellar's water came from, or none if no new water came in.
-pub fn Watermarks.main_source(self, cellar: Spot) -> Layer? {
-  source = try Layer.all.max_by(layer => @inflows[inflow_index(layer, cellar)])
-  if @inflows[inflow_index(source, cellar)] > 0 { source } else { none }
+// The way in that brought the most of a cellar's water at its peak, or none if more than that was
+// left from before.
+pub fn Watermarks.main_source(self, cellar: Spot) -> Layer? { @sources[cellar.index()] }
+
+fn layer_of(tank: Size) -> Layer? { Layer.all.get(tank / spot_count) }
+
+fn Watermarks.note_flow(edit self, link: Link, liters: Int, total: Liters) {
+  if liters > 0 and layer_of(link.to) == :cellar {
+    source = layer_of(link.from) else panic("the hills feed only the ground")
+    @mixtures[link.to % spot_count].add(source, liters, total)
+  }
 }
 
-fn Watermarks.note_flow(edit self, from: Size, to: Size, liters: Int) {
-  if liters > 0 and to / spot_count == Int(Layer.cellar) {
-    @inflows[inflow_index(Layer.all[from / spot_count], all_spots[to % spot_count])] += liters
+fn Watermarks.note_depth(edit self, tank: Size, depth: Int) {
+  if depth <= @peaks[tank] { return }
+  @peaks[tank] = depth
+  if layer_of(tank) == :cellar {
+    @sources[tank % spot_count] = @mixtures[tank % spot_count].main_source()
   }
 }
 
@@ -83,12 +95,13 @@ fn move_for_a_step(edit basin: Basin, plumbing: Plumbing, edit marks: Watermarks
   }
 
   for link in plumbing.links {
-    marks.note_flow(link.from, link.to, basin.flow(link.from, link.to, link.gap))
+    liters = basin.flow(link.from, link.to, link.gap)
+    marks.note_flow(link, liters, basin.tanks[link.to].liters)
   }
 
   for outfall in plumbing.outfalls { basin.spill(outfall.from, outfall.gap) }
   for pump in plumbing.pumps { basin.pump(pump.from, pump.to, pump.liters) }
-  for at, tank in basin.tanks { marks.peaks[at] = max(marks.peaks[at], tank.depth()) }
+  for at, tank in basin.tanks { marks.note_depth(at, tank.depth()) }
 }
 
 pub fn run_season(edit basin: Basin, town: Town, storm: Storm) -> Watermarks {
@@ -122,11 +135,7 @@ pub fn run_season(edit basin: Basin, town: Town, storm: Storm) -> Watermarks {
   }
 
   plumbing = plumb(town)
-  var marks = Watermarks {
-    peaks: basin.tanks.map(tank => tank.depth()),
-    inflows: List.filled(hills, 0),
-  }
-
+  var marks = Watermarks { peaks: basin.tanks.map(tank => tank.depth()) }
   for step in 0..storm_steps + dry_steps {
     invariant basin.rained == old basin.rained + 140 * fallen(storm, step)
     invariant Basin.pump.calls.size == step * plumbing.pumps.size

@@ -2,7 +2,7 @@ import ./founding { found }
 import ./plumbing { new_basin, tank_count }
 import ./samples { busy_town }
 import ./town { Lot }
-import ./water { centimeter }
+import ./water { Gap, centimeter }
 import ./weather { Kind, Season, storm_in }
 
 const soaker = Storm { kind: :soaker, millimeters: 70 }
@@ -12,9 +12,7 @@ fn marks_after(town: Town, storm: Storm) -> Watermarks {
   run_season(edit basin, town, storm)
 }
 
-fn no_marks() -> Watermarks {
-  Watermarks { peaks: List.filled(tank_count, 0), inflows: List.filled(hills, 0) }
-}
+fn no_marks() -> Watermarks { Watermarks { peaks: List.filled(tank_count, 0) } }
 
 fn cellars(town: Town) -> List<Spot> { all_spots.filter(spot => town.at(spot).has_cellar()) }
 
@@ -230,10 +228,15 @@ test "water that leaves a cellar doesn't count against what came in" {
   spot = Spot { column: 4, row: 2 }
   expect marks.main_source(spot) is none
 
+  var total = 0
+  cellar = tank_at(:cellar, spot)
   for (source, liters) in [(Layer.pipe, 50), (Layer.ground, 40), (Layer.pipe, -30)] {
-    marks.note_flow(tank_at(source, spot), tank_at(:cellar, spot), liters)
+    total += liters
+    link = Link { from: tank_at(source, spot), to: cellar, gap: Gap { sill: 0, drag: 0 } }
+    marks.note_flow(link, liters, total)
   }
 
+  marks.note_depth(cellar, total)
   expect marks.main_source(spot) == :pipe
 }
 
