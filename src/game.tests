@@ -74,6 +74,22 @@ test "the stream runs free only once its last lot is open, whichever that is" (n
   }
 }
 
+test "an opened street has no cellar to fill" {
+  var game = Game(1)
+  mill_lane = Spot { column: 2, row: 2 }
+  game.order(:open, mill_lane)
+  game.end_season()
+  expect game.latest.marks.peak(:cellar, mill_lane) == 0
+}
+
+test "a ditch that's far from any drain loses no water to a pipe" {
+  var game = Game(1)
+  yard = Spot { column: 0, row: 0 }
+  game.order(:open, yard)
+  game.end_season()
+  expect game.latest.marks.peak(:pipe, yard) == 0
+}
+
 fn percent_for(damage: Dollars, idle_damage: Dollars) -> Int {
   Game { ..Game(1), damage, idle_damage }.percent_prevented()
 }
