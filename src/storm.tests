@@ -111,6 +111,21 @@ test "a new pump doesn't erase the water that a cellar began the season with" {
   expect marks.peak(:cellar, home) == 2 * centimeter
 }
 
+test "whatever is built, water stands only in what someone dug or laid" (number: u32) {
+  (first, town) = (found(number), busy_town(number))
+  marks = marks_after(town, Storm { kind: :great_storm, millimeters: 112 })
+  for spot in all_spots {
+    is_open = town.at(spot).use == :channel
+    if marks.peak(:cellar, spot) > 0 { expect first.at(spot).has_cellar() }
+    if marks.peak(:channel, spot) > 0 { expect is_open }
+
+    // A neighbor's drain runs on into an opened lot, to meet the channel.
+    if marks.peak(:pipe, spot) > 0 and town.at(spot).drain is none {
+      expect is_open and spot.neighbors().any(near => town.at(near).drain is not none)
+    }
+  }
+}
+
 test "with no rain, no cellar gets wet" (number: u32, kind: Kind) {
   town = found(number)
   marks = marks_after(town, Storm { kind, millimeters: 0 })
