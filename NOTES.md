@@ -30,7 +30,8 @@
 - Water in a sealed cellar stays until it evaporates or is pumped, unless it's above the seal.
 - Shops' floor drains run to the Main Street sewer, unless the lot has a drain of its own.
 - Work can't be undone, and has no running cost. Opening a lot removes its building, seal and pump.
-- An opened lot can hold water in a pit as deep as a cellar, even if it was a yard or a street.
+- An opened home or shop leaves its cellar as a pit, which holds water and dries as a cellar does.
+- A drain beside an opened lot is joined to its channel, at no charge.
 - If a line names several lots, each is ordered in turn, and a refusal doesn't stop the rest. If
   any name is mistyped, none is ordered.
 - `buy` means `open`, `?` means `help`, and a lot's name alone means `look`. Case doesn't matter.

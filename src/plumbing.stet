@@ -132,7 +132,8 @@ fn sideways_drag(lot: Lot) -> Drag {
 // Where a street or the river wall crosses the bed, its foundations are a dam with this crest.
 fn foundation_crest(spot: Spot) -> Int { valley_floor(spot.column) - 205 * centimeter }
 
-fn Plumbing.join_layers(edit self, lot: Lot, spot: Spot) {
+fn Plumbing.join_layers(edit self, town: Town, spot: Spot) {
+  lot = town.at(spot)
   surface = tank_at(:surface, spot)
   ground = tank_at(:ground, spot)
   cellar = tank_at(:cellar, spot)
@@ -162,8 +163,12 @@ fn Plumbing.join_layers(edit self, lot: Lot, spot: Spot) {
   if lot.use == :channel {
     @link(surface, channel, 0, lot.height)
     @link(ground, channel, soil.sideways + 70, channel_floor(lot, spot))
-    @link(cellar, channel, 0, lot.cellar_floor)  // A demolished cellar empties into the cut.
-    @link(pipe, channel, 60, pipe_floor(spot))
+    if lot.has_pit { @link(cellar, channel, 0, lot.cellar_floor) }
+
+    // A neighbor's drain runs on into the lot, to meet the channel.
+    if lot.drain is not none or spot.neighbors().any(near => feeds(town.at(near), lot)) {
+      @link(pipe, channel, 60, pipe_floor(spot))
+    }
   }
 }
 
@@ -291,7 +296,7 @@ pub fn plumb(town: Town) -> Plumbing {
 
     prove spot.index() == done
     lot = town.at(spot)
-    plumbing.join_layers(lot, spot)
+    plumbing.join_layers(town, spot)
     for near in spot.neighbors() {
       if near.index() > spot.index() { plumbing.join_neighbors(town, spot, near) }
     }

@@ -102,11 +102,12 @@ test "the hills feed the whole bed, and neighbors share the layers that both hav
 }
 
 test "a lot's layers are joined by what stands on it, and by its drain" (number: u32) {
-  town = busy_town(number)
+  (first, town) = (found(number), busy_town(number))
   plumbing = plumb(town)
   for spot in all_spots {
     lot = town.at(spot)
     (has_drain, is_open) = (lot.drain is not none, lot.use == :channel)
+    is_beside_drain = spot.neighbors().any(near => town.at(near).drain is not none)
     ways: List<(Layer, Layer, Bool)> = [
       (:surface, :ground, true),
       (:surface, :cellar, lot.has_cellar()),
@@ -116,8 +117,8 @@ test "a lot's layers are joined by what stands on it, and by its drain" (number:
       (:ground, :pipe, has_drain and lot.use != :street),
       (:ground, :channel, is_open),
       (:cellar, :pipe, lot.has_cellar() and has_drain and not lot.is_sealed),
-      (:cellar, :channel, is_open),
-      (:pipe, :channel, is_open),
+      (:cellar, :channel, is_open and first.at(spot).has_cellar()),
+      (:pipe, :channel, is_open and (has_drain or is_beside_drain)),
     ]
 
     for (a, b, is_joined) in ways {

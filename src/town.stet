@@ -15,11 +15,12 @@ pub data Lot {
   name: Text,
   soil: Soil,
   height: Int,        // of the surface above the river, in micrometers
-  cellar_floor: Int,  // the same, and unused where there's no building
+  cellar_floor: Int,  // the same, and unused where there has never been a building
   drain: Pipe? = none,
   has_hole: Bool = false,
   is_sealed: Bool = false,
   has_pump: Bool = false,
+  has_pit: Bool = false,  // which is the cellar of a building that was pulled down
 }
 
 pub fn Lot.has_cellar(self) -> Bool { @use is :home | :shop }

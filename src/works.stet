@@ -100,7 +100,10 @@ pub spec fn after_job(job: Job, lot: Lot) -> Lot {
     :pump => Lot { ..lot, has_pump: true }
     :drain => Lot { ..lot, drain: :narrow }
     :widen => Lot { ..lot, drain: :wide }
-    :open => Lot { ..lot, use: :channel, is_sealed: false, has_pump: false }
+    :open => {
+      has_pit = lot.use is :home | :shop
+      Lot { ..lot, use: :channel, is_sealed: false, has_pump: false, has_pit }
+    }
   }
 }
 
@@ -116,6 +119,7 @@ pub fn carry_out(job: Job, edit lot: Lot) {
     :drain => lot.drain = :narrow
     :widen => lot.drain = :wide
     :open => {
+      lot.has_pit = lot.has_cellar()
       lot.use = :channel
       lot.is_sealed = false
       lot.has_pump = false

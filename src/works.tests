@@ -46,7 +46,7 @@ test "a job changes only what it's for" {
     (Job.pump, Lot { ..home, has_pump: true }),
     (Job.drain, Lot { ..home, drain: :narrow }),
     (Job.widen, Lot { ..home, drain: :wide }),
-    (Job.open, Lot { ..home, use: :channel }),
+    (Job.open, Lot { ..home, use: :channel, has_pit: true }),
   )
 
   var lot = copy home
