@@ -26,6 +26,11 @@ pub fn Flood.new(edit water: Basin, town: Town, storm: Storm) -> Flood {
   claim water.carried_out == old water.carried_out + result.account.carried_out
   claim result.town == town and result.storm == storm
 
+  // The season is run once, on this water, town and storm, and its marks are kept as they are.
+  claim run_season.calls.size == 1
+  claim before run_season(_, run_town, run_storm) { run_town == town and run_storm == storm }
+  claim run_season returned result.marks
+
   before = copy water
   marks = run_season(edit water, town, storm)
   account = Account {

@@ -178,4 +178,7 @@ pub proof fn look_keeps_the_secret(game: Game, twin: Game, spot: Spot) {
   require look_alike(game.town, twin.town) and look_alike(game.latest.town, twin.latest.town)
   require game.latest.marks == twin.latest.marks
   claim lot_report(game, spot) == lot_report(twin, spot)
+
+  prove game.latest.depth_at(spot) == twin.latest.depth_at(spot)
+  prove game.latest.damage_at(spot) == twin.latest.damage_at(spot)
 }

@@ -33,7 +33,11 @@ pub data Watermarks {
   sources: List<Layer?> = List.filled(spot_count, none),
 }
 
-pub fn Watermarks.peak(self, layer: Layer, spot: Spot) -> Int { @peaks[tank_at(layer, spot)] }
+pub fn Watermarks.peak(self, layer: Layer, spot: Spot) -> Int {
+  claim result == @peaks[70 * Int(layer) + 10 * spot.row + spot.column]
+
+  @peaks[tank_at(layer, spot)]
+}
 
 // The way in that brought the most of a cellar's water at its peak, or none if more than that was
 // left from before.
