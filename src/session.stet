@@ -55,6 +55,12 @@ fn work_done(game: Game, job: Job, spot: Spot) -> Text {
 }
 
 fn give_orders(edit game: Game, job: Job, spots: [Spot]) -> List<Text> {
+  // The job is ordered once for each lot that's named, in turn, even after a refusal.
+  claim Game.order.calls.size == spots.size
+  claim before Game.order(_, ordered, lot) {
+    ordered == job and spots.get(Game.order.calls.size) == lot
+  }
+
   var lines = List<Text>()
   ran_free = game.stream_runs_free()
   for spot in spots {
@@ -97,6 +103,14 @@ pub fn respond(edit game: Game, line: Str) -> Reply {
 
   // No line but `next` touches the water, however many orders it holds.
   claim (parse(line) returns :next) or game.water == old game.water
+
+  // An order is passed on as it was read, and a line brings at most one storm.
+  claim before give_orders(_, job, spots) {
+    parse(line) returns :order(read_job, read_spots) and read_job == job and read_spots == spots
+  }
+
+  claim if parse(line) returns :order(_, _) { give_orders.calls.size == 1 }
+  claim game.season == old game.season + if parse(line) returns :next { 1 } else { 0 }
 
   command = parse(line) catch mistake {
     return Reply { lines: ["{mistake.message}", story.status(game)] }

@@ -133,6 +133,17 @@ test "each job is confirmed, and each refusal gives its own reason" {
   expect say(edit game, "hole A1 A1")[1] == "A1: There's already a test hole here."
 }
 
+type FewSpots = List<Spot> where 1 <= it.size <= 6
+
+test "naming several lots does the same as ordering each on its own line" (spots: FewSpots) {
+  var together = Game(1), apart = copy together
+  job = each(Job.all)
+  names = spots.map(spot => "{spot}")
+  replies = names.map(name => say(edit apart, "{job.name} {name}")[0])
+  expect say(edit together, "{job.name} {names.join(" ")}")[..spots.size] == replies
+  expect together == apart
+}
+
 // Plays a term of town 1, in which the sewer is widened and then these lots are opened as money
 // allows. Returns all that's printed.
 fn term_of_opening(spots: [Spot]) -> Text {
