@@ -32,9 +32,13 @@ pub spec fn are_close(a: Int, b: Int) -> Bool {
     and (column_of(a) - column_of(b)).abs() + (row_of(a) - row_of(b)).abs() <= 1
 }
 
-// Water may leave town from column J, which is on the river bank, and never from a cellar.
-pub spec fn is_way_out(tank: Int) -> Bool {
-  tank < hills and column_of(tank) == 9 and not is_in(:cellar, tank)
+// Water may leave town from column J, which is on the river bank, and never from a cellar. Below
+// ground, its way out is no lower than the river, whose level is 0.
+pub spec fn is_way_out(tank: Int, sill: Int) -> Bool {
+  tank < hills
+    and column_of(tank) == 9
+    and not is_in(:cellar, tank)
+    and (is_in(:surface, tank) or sill >= 0)
 }
 
 // The hills around town come after the five layers. They feed the old bed at its head, and through
@@ -109,7 +113,7 @@ pub type Plumbing {
   pub readonly pumps: List<Pump> = [],
 }
   // No work, not even a seal, gives water a new way out of town.
-  claim every outfall in @outfalls { is_way_out(outfall.from) }
+  claim every outfall in @outfalls { is_way_out(outfall.from, outfall.gap.sill) }
 
 // Every floor in town is above this, so it holds nothing back.
 const no_sill = -1000 * centimeter
@@ -119,7 +123,7 @@ fn Plumbing.link(edit self, from: Size, to: Size, drag: Drag, sill: Int = no_sil
 }
 
 fn Plumbing.outfall(edit self, from: Size, drag: Drag, sill: Int = 0) {
-  proved require is_way_out(from)
+  proved require is_way_out(from, sill)
 
   @outfalls.push(Outfall { from, gap: Gap { sill, drag } })
 }

@@ -130,7 +130,7 @@ pub fn run_season(edit basin: Basin, town: Town, storm: Storm) -> Watermarks {
   claim Basin.pump.calls.size == 500 * plumb(town).pumps.size
 
   // Whatever has been built, water leaves town only at the river, and never from a cellar.
-  claim before Basin.spill(_, at, _) { is_way_out(at) }
+  claim before Basin.spill(_, at, gap) { is_way_out(at, gap.sill) }
 
   // Water runs only where there's a way for it, and never through a seal, either in or out.
   claim before Basin.flow(_, a, b, _) { may_flow(town, a, b) }
