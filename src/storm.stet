@@ -79,8 +79,18 @@ fn rain_for_a_step(edit basin: Basin, storm: Storm, step: Size) {
 }
 
 fn dry_for_a_step(edit basin: Basin) {
-  for layer in Layer.all {
-    for spot in all_spots { basin.evaporate(tank_at(layer, spot), evaporation(layer)) }
+  claim Basin.evaporate.calls.size == 350
+  claim before Basin.evaporate(_, at, _) { at == Basin.evaporate.calls.size }
+
+  for layers_done, layer in Layer.all {
+    invariant Basin.evaporate.calls.size == 70 * layers_done
+
+    for done, spot in all_spots {
+      invariant Basin.evaporate.calls.size == 70 * layers_done + done
+
+      prove spot.index() == done and Int(layer) == layers_done
+      basin.evaporate(tank_at(layer, spot), evaporation(layer))
+    }
   }
 }
 
@@ -116,8 +126,12 @@ pub fn run_season(edit basin: Basin, town: Town, storm: Storm) -> Watermarks {
   claim every at, tank in old basin.tanks { result.peaks[at] >= tank.liters * tank.rise }
   claim every at, tank in basin.tanks { result.peaks[at] >= tank.liters * tank.rise }
 
-  // Rain lands outdoors, and no work changes how fast a tank dries.
+  // Rain lands outdoors.
   claim before Basin.rain(_, at, _) { is_in(:surface, at) or at == hills }
+
+  // No work changes how fast a tank dries. The town's 350 take turns, 240 times over.
+  claim Basin.evaporate.calls.size == 240 * 350
+  claim before Basin.evaporate(_, at, _) { at == Basin.evaporate.calls.size % 350 }
   claim before Basin.evaporate(_, at, most) {
     every layer: Layer {
       if is_in(layer, at) { most == evaporation(layer) }
@@ -143,6 +157,7 @@ pub fn run_season(edit basin: Basin, town: Town, storm: Storm) -> Watermarks {
   for step in 0..storm_steps + dry_steps {
     invariant basin.rained == old basin.rained + 140 * fallen(storm, step)
     invariant Basin.pump.calls.size == step * plumbing.pumps.size
+    invariant Basin.evaporate.calls.size == 350 * max(step - storm_steps, 0)
 
     if step < storm.kind.steps { rain_for_a_step(edit basin, storm, step) }
     if step >= storm_steps { dry_for_a_step(edit basin) }
