@@ -8,6 +8,13 @@
 - The spec doesn't ask for saved games, so there are none. A town's number replays it.
 - Should a term's money cover finding the bed, as well as buying it? Rule 6 is read as buying alone.
   The dearest bed in towns 0 to 99,999 costs $695,000, which leaves enough for only 12 test holes.
+  The gravel-following plan in src/balance.tests digs about 29, and never finishes in the 162 towns
+  whose bed costs $685,000 or more. So it misses the best ending, though it keeps the job in 161.
+  The alternative is to cap a bed's price at about $660,000, which changes those numbers' towns.
+- Should it be possible to keep the job without finding the stream? Here only the damage counts. In
+  towns 0 to 299, following the gravel wins 274 games. Buying the worst-hit lots, with no test hole,
+  wins 241, and only sealing them wins 11. The alternative is to count a lost building as damage,
+  or to ask for some of the bed to be open.
 
 ## Rules that must always hold
 1. Every liter of rain is still stored somewhere, has evaporated, or was carried out of town.
@@ -29,6 +36,8 @@
 - Surface water runs down cellar steps above 6 cm, or 30 cm if the cellar is sealed.
 - Water in a sealed cellar stays until it evaporates or is pumped, unless it's above the seal.
 - Shops' floor drains run to the Main Street sewer, unless the lot has a drain of its own.
+- The sewer is reported as backed up only where a narrow length of Main Street's held 70 cm. A shop
+  can flood up its floor drain without that.
 - Work can't be undone, and has no running cost. Opening a lot removes its building, seal and pump.
 - An opened home or shop leaves its cellar as a pit, which holds water and dries as a cellar does.
 - A drain beside an opened lot is joined to its channel, at no charge.

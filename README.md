@@ -33,42 +33,49 @@ These hold in every town, whatever has been built. Each says where its proof sto
   tested.
 - **Flow.** Water that flows between two places goes to the one with the lower level, and never so
   far that the levels cross. It flows only within a lot, to the next lot, between the hills and the
-  old bed, or between a shop and Main Street's sewer. That each of those ways is there when it
-  should be, and the heights of the floors that levels are measured from, are only tested.
+  old bed, or between a shop and Main Street's sewer. That each of those ways is there just when
+  it should be, and the heights of the floors that levels are measured from, are only tested.
 - **Pumps.** Just the cellars that have a pump are pumped. Each pump moves 800 liters, or what's
   there, in each of a season's 500 steps, and loses none. The water goes to the same lot or the
   next, and never straight into a cellar. Whether a channel, a drain or the ground gets it is only
   tested.
 - **Seals.** No order adds, removes or moves any water: only `next` does. Water is carried out of
-  town only from the lots on the river bank, from above its outlet, and never from a cellar. Unless
-  it evaporates or is pumped, none enters or leaves a sealed cellar below the top of the seal (or of
-  the doorstep, were that lower). How much evaporates in a season is only tested.
+  town only from the lots on the river bank, from above its outlet, and never from a cellar. No
+  outlet below ground is lower than the river. Unless it evaporates or is pumped, none enters or
+  leaves a sealed cellar below the top of the seal (or of the doorstep, were that lower). No work
+  changes how fast a place dries. The rate itself is tested only for cellars.
 - **Test holes.** A hole's present reading is within half a centimeter of the groundwater, and
   that's the number in the sentence that `hole` replies with. Its crest is as close to the storm's
-  recorded high-water mark. That the mark is the season's highest water, the crest's wording, and
-  the sentences' way to the screen in `hole`, `holes` and `look` are only tested.
+  recorded high-water mark, which is no lower than the water that the season began or ended with.
+  That the mark is just the season's highest water, the crest's wording, and the sentences' way to
+  the screen in `hole`, `holes` and `look` are only tested.
 - **Orders.** An order is accepted exactly when the term isn't over, the job is allowed there and
   you can pay. It costs the listed price, and does that job on that lot alone. One that's refused
-  changes nothing, and nor does looking or a mistyped line. You get $60,000 a season. Reading a line
-  as an order, and the prices that `help` and `look` print, are only tested.
+  changes nothing, and nor does looking or a mistyped line. Each lot that you name is ordered once,
+  in turn. You get $60,000 a season. Reading a line as an order, and the prices that `help` and
+  `look` print, are only tested.
 - **The bed.** It's an unbroken course of gravel from the hills to the river, and a term's $720,000
   can buy all of it, not counting test holes. None is dug at the start. An undug lot's soil makes no
   difference to how the town map draws that lot, to what `look` says of it, or to which jobs are
   allowed. That no other page gives the bed away, but through the water, is only tested.
-- **The ending.** Each lot's damage follows the rule in NOTES.md, and your total is set against the
-  same storms in a town where nothing is done. You keep the job exactly when you prevent 70%. The
-  best ending takes 85% and every lot of the bed. Adding up the lots' damages is only tested.
+- **The ending.** Each lot's recorded high-water mark is priced by the rule in NOTES.md, and your
+  total is set against the same storms in a town where nothing is done. You keep the job exactly
+  when you prevent 70%. The best ending takes 85% and every lot of the bed. Adding up the lots'
+  damages is only tested.
 
 The proofs are about calls that return. That the game never crashes or hangs is only tested:
 indexes, overflow and the `require` lines are checked as it runs.
 
 ## What else is only tested
 - The printed maps and reports, including how water got into a cellar.
+- That no water goes into a cellar, a pipe or a channel that was never dug or laid.
 - That the bed passes under Main Street without touching itself, and has silt beside it.
 - The weather, and that a town's number replays it.
-- The balance, in a few towns: following the gravel wins, and only patching cellars doesn't.
+- The balance, in a few towns: following the gravel wins there, and only patching cellars doesn't.
+  That isn't so in every town, as NOTES.md says.
 
 ## The code
 src/water.stet holds the water, and src/plumbing.stet lays a town out as tanks and gaps, which
-src/storm.stet runs. src/game.stet has the seasons and the money. src/session.stet answers each
-line, with the help of the maps, reports and story modules. Only src/main.stet reads or prints.
+src/storm.stet runs. src/mixture.stet follows where a cellar's water came from. src/game.stet has
+the seasons and the money. src/session.stet answers each line, with the help of the maps, reports
+and story modules. Only src/main.stet reads or prints.
