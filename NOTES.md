@@ -1,20 +1,7 @@
 # Notes
 
 ## Open questions about the spec
-- The spec doesn't say how a game ends. Here the player has a term of three years, and is judged
-  against the same town, under the same storms, with no work done.
-- "Test holes report the true level" is read as the level of the groundwater at that lot, to the
-  nearest centimeter, with no noise.
-- The spec doesn't ask for saved games, so there are none. A town's number replays it.
-- Should a term's money cover finding the bed, as well as buying it? Rule 6 is read as buying alone.
-  The dearest bed in towns 0 to 99,999 costs $695,000, which leaves enough for only 12 test holes.
-  The gravel-following plan in src/balance.tests digs about 29, and never finishes in the 162 towns
-  whose bed costs $685,000 or more. So it misses the best ending, though it keeps the job in 161.
-  The alternative is to cap a bed's price at about $660,000, which changes those numbers' towns.
-- Should it be possible to keep the job without finding the stream? Here only the damage counts. In
-  towns 0 to 299, following the gravel wins 274 games. Buying the worst-hit lots, with no test hole,
-  wins 241, and only sealing them wins 11. The alternative is to count a lost building as damage,
-  or to ask for some of the bed to be open.
+None.
 
 ## Rules that must always hold
 1. Every liter of rain is still stored somewhere, has evaporated, or was carried out of town.
@@ -23,8 +10,18 @@
 4. A test hole tells me the true level.
 5. I pay the listed price, never more than I have, and nothing for an order that's refused.
 6. The old bed stays hidden until I dig, and in every town I can afford to reopen all of it.
+7. Every household counts exactly once in every poll, and I keep the job exactly when I prevent 70%
+   and win the vote.
+8. No household is ever repaid more than the damage it suffered, and repaying changes no water, no
+   damage figure and no share prevented.
+9. The voters tell me nothing about undug soil, except through the water.
 
 ## Other rules that a player would notice
+- A term is three years, and is judged against the same town, under the same storms, with no work
+  done. There are no saved games.
+- A term's money covers buying the bed, but not always the test holes that find it. The job can be
+  kept without the whole bed.
+- A test hole reads the groundwater at its lot, to the nearest centimeter, with no noise.
 - The hills catch as much rain as the town does, and it counts in the account. They feed the old bed.
 - A season is a storm and then dry weeks. Damage and a hole's crest go by the highest water in the
   whole season, which may be what it began with. `hole` and `holes` read the level after the dry
@@ -44,5 +41,26 @@
 - If a line names several lots, each is ordered in turn, and a refusal doesn't stop the rest. If
   any name is mistyped, none is ordered.
 - `buy` means `open`, `?` means `help`, and a lot's name alone means `look`. Case doesn't matter.
-- The share prevented is rounded toward zero. At 85%, with the whole bed open, the ending is better.
+- Each home and shop that stood at the start is a household, even once it's bought. Its loss is its
+  damage in the term so far, less what's been repaid. Its yardstick is its damage in the same storms
+  with no work done. The storm before the term counts for neither.
+- A household's vote, at any moment, is the first of these that fits:
+  1. Bought, on the old bed: "for: freed the stream".
+  2. Bought, off the bed: "against: lost to a ditch".
+  3. Shares a side with a household that was lost to a ditch: "against: fears being next". Opened
+     yards and streets frighten nobody.
+  4. Loss above its yardstick: "against: worse off".
+  5. Yardstick of zero: stays home.
+  6. Loss at most half its yardstick: "for: better off".
+  7. Otherwise: "against: still waiting".
+- `voters` lists all who don't stay home, from A1, B1 to J7, with no amounts for a bought household.
+  It ends with the poll, which also follows every storm.
+- `repay` pays a standing household's whole loss from the budget, never a part, and may be used
+  again after later storms. `look` gives the cost. It isn't work, so alone it brings no "This
+  season's work" line. What was repaid isn't returned if the lot is bought later.
+- The poll after the last storm is the vote, so that storm's losses can't be repaid. It's won with
+  at least twice as many for as against, and those who stay home count for neither side.
+- With 70% prevented but the vote lost, the chief is voted out. Below 70% the vote changes nothing.
+- The share prevented is rounded toward zero. At 85%, with the whole bed open and the vote won, the
+  ending is better.
 - The end of input ends the game quietly. The bed is only revealed after the last season.
