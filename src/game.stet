@@ -1,7 +1,8 @@
 // The state of a game, and the two things that change it: an order, and the end of a season.
 import ./flood { Flood, centimeters }
 import ./founding { found }
-import ./grid { Spot }
+import ./grid { Spot, all_spots, spot_count }
+import ./ledger { Ledger }
 import ./plumbing { new_basin, tank_at }
 import ./town { Lot, Town }
 import ./water { Basin }
@@ -29,12 +30,16 @@ pub type Game {
   idle_water: Basin,
   pub readonly damage: Dollars = 0,
   pub readonly idle_damage: Dollars = 0,
+
+  // These aren't part of the lots, since a change to a lot counts as work.
+  pub readonly ledgers: [Ledger; spot_count] = [Ledger(); spot_count],
 }
 
 pub fn Game.new(number: u32) -> Game {
   claim result.town == found(number) and result.season == 0 and result.money == 60_000
   claim result.idle_town == result.town and result.idle_water == result.water
   claim result.damage == 0 and result.idle_damage == 0
+  claim every ledger in result.ledgers { ledger.damage == 0 and ledger.yardstick == 0 }
 
   town = found(number)
   var water = new_basin(town)
@@ -43,6 +48,8 @@ pub fn Game.new(number: u32) -> Game {
 }
 
 pub fn Game.is_over(self) -> Bool { @season == term_seasons }
+
+pub fn Game.ledger(self, spot: Spot) -> Ledger { @ledgers[spot.index()] }
 
 pub fn Game.order(edit self, job: Job, spot: Spot) {
   // No work, not even sealing a flooded cellar, adds, removes or moves any water.
@@ -136,6 +143,13 @@ pub fn Game.end_season(edit self) {
   claim @idle_damage == old @idle_damage + idle.1.damage()
   claim @damage == old @damage + @latest.damage()
 
+  // Each lot is charged with its own damage, in the real town and in the idle one.
+  claim every spot: Spot {
+    before = (old self).ledger(spot)
+    @ledger(spot).damage == before.damage + @latest.damage_at(spot)
+      and @ledger(spot).yardstick == before.yardstick + idle.1.damage_at(spot)
+  }
+
   // A season's work is set against the same water and storm, in the town as it was before.
   claim (@latest_without_work is not none) == (old self).has_new_work()
   claim if @latest_without_work is some(without) {
@@ -151,7 +165,12 @@ pub fn Game.end_season(edit self) {
 
   @latest = Flood(edit @water, @town, storm)
   @damage += @latest.damage()
-  @idle_damage += Flood(edit @idle_water, @idle_town, storm).damage()
+  idle_flood = Flood(edit @idle_water, @idle_town, storm)
+  @idle_damage += idle_flood.damage()
+  for at, edit ledger in @ledgers {
+    ledger.add_storm(@latest.damage_at(all_spots[at]), idle_flood.damage_at(all_spots[at]))
+  }
+
   @season += 1
   if not @is_over() { @money += allowance }
 }

@@ -1,4 +1,3 @@
-import ./grid { all_spots }
 import ./session { respond }
 import ./story
 
@@ -88,6 +87,28 @@ test "a ditch that's far from any drain loses no water to a pipe" {
   game.order(:open, yard)
   game.end_season()
   expect game.latest.marks.peak(:pipe, yard) == 0
+}
+
+test "a lot's ledger adds up the term's storms, with the work and without it" {
+  var game = Game(6), idle = Game(6)
+  expect game.latest.damage() > 0 and game.ledgers.all(ledger => ledger == Ledger())
+
+  game.order(:seal, game.wettest_cellar())
+  var floods = List<(Flood, Flood)>()
+  for _ in 0..3 {
+    game.end_season()
+    idle.end_season()
+    floods.push((game.latest, idle.latest))
+  }
+
+  for spot in all_spots {
+    expect game.ledger(spot).damage == floods.sum(((real, _)) => real.damage_at(spot))
+    expect game.ledger(spot).yardstick == floods.sum(((_, without)) => without.damage_at(spot))
+  }
+
+  expect game.ledgers.sum(ledger => ledger.damage) == game.damage
+  expect game.ledgers.sum(ledger => ledger.yardstick) == game.idle_damage
+  expect game.damage != game.idle_damage
 }
 
 fn percent_for(damage: Dollars, idle_damage: Dollars) -> Int {
