@@ -4,7 +4,14 @@ import ./works { Job }
 
 pub type View = map | water | report | holes | help
 
-pub type Command = order(Job, List<Spot>) | look(List<Spot>) | show(View) | next | quit | nothing
+pub type Command =
+  | order(Job, List<Spot>)
+  | repay(List<Spot>)
+  | look(List<Spot>)
+  | show(View)
+  | next
+  | quit
+  | nothing
 
 pub table Mistake | message: Str {
   unknown         | "That isn't a command. `help` lists them."
@@ -26,6 +33,7 @@ pub fn parse(line: Str) -> Command {
     return :order(job, parse_spots(words[1..]))
   }
 
+  if verb == "repay" { return :repay(parse_spots(words[1..])) }
   if verb == "look" { return :look(parse_spots(words[1..])) }
   if Spot.parse(verb) is not none { return :look(parse_spots(words)) }
   command: Command = match verb {
@@ -46,6 +54,7 @@ test parse {
   "hole B2"        => :order(:hole, [b2])
   "  SEAL b2, j7 " => :order(:seal, [b2, j7])
   "buy j7"         => :order(:open, [j7])
+  "Repay b2, j7"   => :repay([b2, j7])
   "look b2"        => :look([b2])
   "b2 j7"          => :look([b2, j7])
   "holes"          => :show(:holes)
@@ -59,5 +68,7 @@ test "a line with any mistake in it is refused whole" {
   expect parse("dig b2") fails :unknown
   expect parse("pump") fails :no_lot
   expect parse("open b2 k9") fails :bad_lot
+  expect parse("repay") fails :no_lot
+  expect parse("repay b2 k9") fails :bad_lot
   expect parse("next 3") fails :extra_words
 }

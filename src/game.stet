@@ -1,4 +1,5 @@
-// The state of a game, and the two things that change it: an order, and the end of a season.
+// The state of a game, and the three things that change it: an order, a repayment and a season's
+// end.
 import ./flood { Flood, centimeters }
 import ./founding { found }
 import ./grid { Spot, all_spots, spot_count }
@@ -39,7 +40,9 @@ pub fn Game.new(number: u32) -> Game {
   claim result.town == found(number) and result.season == 0 and result.money == 60_000
   claim result.idle_town == result.town and result.idle_water == result.water
   claim result.damage == 0 and result.idle_damage == 0
-  claim every ledger in result.ledgers { ledger.damage == 0 and ledger.yardstick == 0 }
+  claim every ledger in result.ledgers {
+    ledger.damage == 0 and ledger.yardstick == 0 and ledger.repaid == 0
+  }
 
   town = found(number)
   var water = new_basin(town)
@@ -80,6 +83,40 @@ pub fn Game.order(edit self, job: Job, spot: Spot) {
   if cost > @money { fail Refusal.too_dear(cost) }
   @money -= cost
   carry_out(job, edit @town.at(spot))
+}
+
+// What `repay` would cost on this lot. Only a home or a shop that's still standing has a claim.
+pub fn Game.amount_owed(self, spot: Spot) -> Dollars {
+  if @town.at(spot).has_cellar() { @ledger(spot).loss() } else { 0 }
+}
+
+// Pays a household's whole loss, and returns the amount.
+pub fn Game.repay(edit self, spot: Spot) -> Dollars {
+  spec loss = (old self).ledger(spot).damage - (old self).ledger(spot).repaid
+  claim succeeds
+    == (old @season < term_seasons
+      and (old @town).at(spot).use is :home | :shop
+      and 0 < loss <= old @money)
+
+  claim if succeeds { result == loss and @money == old @money - loss }
+  claim if fails { identical(self, old self) }
+
+  // The money goes to that household alone. No water, work or damage figure changes.
+  claim identical(self, Game { ..old self, money: @money, ledgers: @ledgers })
+  claim every other: Spot {
+    before = (old self).ledger(other)
+    @ledger(other).damage == before.damage
+      and @ledger(other).yardstick == before.yardstick
+      and @ledger(other).repaid == before.repaid + if succeeds and other == spot { loss } else { 0 }
+  }
+
+  if @is_over() { fail Refusal.term_over }
+  amount = @amount_owed(spot)
+  if amount == 0 { fail Refusal.no_loss }
+  if amount > @money { fail Refusal.too_dear(amount) }
+  @money -= amount
+  @ledgers[spot.index()].settle()
+  amount
 }
 
 // How far below the surface the water stands in a lot's test hole now, in centimeters.
@@ -148,6 +185,7 @@ pub fn Game.end_season(edit self) {
     before = (old self).ledger(spot)
     @ledger(spot).damage == before.damage + @latest.damage_at(spot)
       and @ledger(spot).yardstick == before.yardstick + idle.1.damage_at(spot)
+      and @ledger(spot).repaid == before.repaid
   }
 
   // A season's work is set against the same water and storm, in the town as it was before.

@@ -111,6 +111,28 @@ test "a lot's ledger adds up the term's storms, with the work and without it" {
   expect game.damage != game.idle_damage
 }
 
+test "a loss is repaid whole or not at all, and can take the last dollar" {
+  var game = Game(6)
+  game.end_season()
+  farouk = Spot { column: 5, row: 5 }
+  game.money = 8349
+  expect game.repay(farouk) fails :too_dear(8350)
+  game.money = 8350
+  expect game.repay(farouk) == 8350 and game.money == 0
+  expect game.repay(farouk) fails :no_loss
+}
+
+test "a flooded street isn't repaid, and nor is anyone once the term is over" {
+  var game = Game(6)
+  while not game.is_over() { game.end_season() }
+  expect game.repay(game.wettest_cellar()) fails :term_over
+
+  game.season = 11
+  streets = all_spots.filter(spot => game.town.at(spot).use == :street)
+  expect streets.any(spot => game.ledger(spot).damage > 0)
+  for spot in streets { expect game.repay(spot) fails :no_loss }
+}
+
 fn percent_for(damage: Dollars, idle_damage: Dollars) -> Int {
   Game { ..Game(1), damage, idle_damage }.percent_prevented()
 }
@@ -131,7 +153,7 @@ test "the score and the verdict print the share as it is, even if it's a loss" {
   expect story.verdict(game).has("You prevented -25% of the damage, and the goal was 70%.")
 }
 
-type Move = order(Job, Spot) | end_season
+type Move = order(Job, Spot) | repay(Spot) | end_season
 type Moves = List<Move> where it.size <= 12
 
 test "whatever is ordered, all the rain that fell is somewhere" (number: u32, moves: Moves) {
@@ -141,6 +163,7 @@ test "whatever is ordered, all the rain that fell is somewhere" (number: u32, mo
     before = copy game.water
     match move {
       :order(job, spot) => game.order(job, spot) catch _ {}
+      :repay(spot) => _ = game.repay(spot) catch _ {}
       :end_season => {
         game.end_season()
         Flood { storm, account, .. } = game.latest
@@ -179,7 +202,8 @@ test "nothing that's printed depends on the bed or on undug soil" (number: u32, 
   expect story.storm_news(game) == story.storm_news(twin)
 
   everywhere = all_spots.map(each => "{each}").join(" ")
-  orders = ["look", "seal", "pump", "drain", "widen", "open"].map(verb => "{verb} {everywhere}")
+  orders =
+    ["look", "seal", "pump", "drain", "widen", "open", "repay"].map(verb => "{verb} {everywhere}")
   for line in orders + ["map", "water", "report", "holes", "help", "quit"] {
     // There's enough for one lot of any job but `open`, which would dig.
     game.money = if line.starts_with("open") { 19_000 } else { 25_000 }

@@ -1,14 +1,21 @@
-// Keeps the account of what the term's storms have cost one lot.
+// Keeps the account of what the term's storms have cost one lot, and what it's been repaid.
 import ./works { Dollars }
 
 pub type Ledger {
   pub readonly damage: Dollars = 0,
   pub readonly yardstick: Dollars = 0,  // the damage in the same storms with no work done
+  pub readonly repaid: Dollars = 0,
 }
+  // Nobody is ever repaid more than the damage that they suffered.
+  claim @repaid <= @damage
 
 pub fn Ledger.new() -> Ledger { Ledger {} }
+
+pub fn Ledger.loss(self) -> Dollars { @damage - @repaid }
 
 pub fn Ledger.add_storm(edit self, damage: Dollars, idle_damage: Dollars) {
   @damage += damage
   @yardstick += idle_damage
 }
+
+pub fn Ledger.settle(edit self) { @repaid = @damage }

@@ -165,6 +165,8 @@ pub fn lot_report(game: Game, spot: Spot) -> List<Text> {
   jobs = Job.all.filter(job => obstacle(game.town, job, spot) is none)
   offers = jobs.map(job => "{job.name} {dollars(price(job, lot.use))}")
   if not offers.is_empty() { lines.push("  Possible: {offers.join(", ")}") }
+  owed = game.amount_owed(spot)
+  if owed > 0 { lines.push("  `repay` would cost {dollars(owed)}.") }
   lines
 }
 
@@ -176,7 +178,7 @@ spec fn look_alike(town: Town, twin: Town) -> Bool {
 pub proof fn look_keeps_the_secret(game: Game, twin: Game, spot: Spot) {
   require not game.town.at(spot).has_hole and game.town.at(spot).use != :channel
   require look_alike(game.town, twin.town) and look_alike(game.latest.town, twin.latest.town)
-  require game.latest.marks == twin.latest.marks
+  require game.latest.marks == twin.latest.marks and game.ledgers == twin.ledgers
   claim lot_report(game, spot) == lot_report(twin, spot)
 
   prove game.latest.depth_at(spot) == twin.latest.depth_at(spot)

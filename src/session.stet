@@ -21,13 +21,14 @@ table already_done(job: Job) -> Str {
   :open  => "It's already open."
 }
 
-fn refusal_text(game: Game, job: Job, refusal: Refusal) -> Text {
+fn refusal_text(game: Game, refusal: Refusal) -> Text {
   match refusal {
-    :already_done => already_done(job)
+    :already_done(job) => already_done(job)
     :no_cellar => "There's no cellar here."
     :no_outlet => "A drain needs another drain, a channel or the river beside it."
     :no_drain => "There's no drain here to widen."
     :in_channel => "A channel needs no drain."
+    :no_loss => "Nobody here is out of pocket."
     :too_dear(price) => "That costs {dollars(price)}, and you have {dollars(game.money)}."
     :term_over => "Your term is over."
   }
@@ -65,7 +66,7 @@ fn give_orders(edit game: Game, job: Job, spots: [Spot]) -> List<Text> {
   ran_free = game.stream_runs_free()
   for spot in spots {
     game.order(job, spot) catch refusal {
-      lines.push("{spot}: {refusal_text(game, job, refusal)}")
+      lines.push("{spot}: {refusal_text(game, refusal)}")
       continue
     }
 
@@ -74,6 +75,24 @@ fn give_orders(edit game: Game, job: Job, spots: [Spot]) -> List<Text> {
 
   if game.stream_runs_free() and not ran_free {
     lines.push("For the first time in a century, the stream runs from the hills to the river.")
+  }
+
+  lines
+}
+
+fn repay_each(edit game: Game, spots: [Spot]) -> List<Text> {
+  // Each lot that's named is tried once, in turn, even after a refusal.
+  claim Game.repay.calls.size == spots.size
+  claim before Game.repay(_, lot) { spots.get(Game.repay.calls.size) == lot }
+
+  var lines = List<Text>()
+  for spot in spots {
+    amount = game.repay(spot) catch refusal {
+      lines.push("{spot}: {refusal_text(game, refusal)}")
+      continue
+    }
+
+    lines.push("{spot}: You repay {game.town.at(spot).name} {dollars(amount)}.")
   }
 
   lines
@@ -98,8 +117,8 @@ pub fn respond(edit game: Game, line: Str) -> Reply {
   require not game.is_over()
   claim result.is_last or not game.is_over()
 
-  // Only an order or `next` changes anything, so looking and mistyping are free.
-  claim (parse(line) returns :order(_, _) | :next) or identical(game, old game)
+  // Only an order, `repay` or `next` changes anything, so looking and mistyping are free.
+  claim (parse(line) returns :order(_, _) | :repay(_) | :next) or identical(game, old game)
 
   // No line but `next` touches the water, however many orders it holds.
   claim (parse(line) returns :next) or game.water == old game.water
@@ -110,6 +129,11 @@ pub fn respond(edit game: Game, line: Str) -> Reply {
   }
 
   claim if parse(line) returns :order(_, _) { give_orders.calls.size == 1 }
+  claim before repay_each(_, spots) {
+    parse(line) returns :repay(read_spots) and read_spots == spots
+  }
+
+  claim if parse(line) returns :repay(_) { repay_each.calls.size == 1 }
   claim game.season == old game.season + if parse(line) returns :next { 1 } else { 0 }
 
   command = parse(line) catch mistake {
@@ -118,6 +142,7 @@ pub fn respond(edit game: Game, line: Str) -> Reply {
 
   lines: List<Text> = match command {
     :order(job, spots) => give_orders(edit game, job, spots)
+    :repay(spots) => repay_each(edit game, spots)
     :look(spots) => spots.flat_map(spot => lot_report(game, spot))
     :show(view) => show(game, view)
     :nothing => []

@@ -50,6 +50,8 @@ pub fn help() -> List<Text> {
                      {dollars(price(:open, :home))} for a home, {dollars(price(:open, :street))} to bridge a street, {dollars(price(:open, :shop))} for
                      a shop. It's deep on the old bed and a mere ditch elsewhere,
                      and only a pond until it joins up with the river.
+      repay          Pays a standing home or shop its whole loss: its damage in
+                     your term, less what you've repaid. `look` gives the cost.
     These are free:
       next     ends the season, and brings its storm. Unspent money carries over.
       look C3  describes a lot.          map     draws the town.

@@ -36,11 +36,12 @@ claim every job: Job {
 }
 
 pub type Refusal =
-  | already_done
+  | already_done(Job)
   | no_cellar
   | no_outlet
   | no_drain
   | in_channel
+  | no_loss
   | too_dear(price: Dollars)
   | term_over
 
@@ -83,7 +84,7 @@ pub fn obstacle(town: Town, job: Job, spot: Spot) -> Refusal? {
   claim (result is none) == is_allowed(town, job, spot)
 
   lot = town.at(spot)
-  if is_done(job, lot) { return :already_done }
+  if is_done(job, lot) { return :already_done(job) }
   match job {
     :seal | :pump if not lot.has_cellar() => :no_cellar
     :drain if lot.use == :channel => :in_channel

@@ -8,7 +8,7 @@ fn spot_of(town: Town, use: Use) -> Spot {
 test "no job can be done twice on one lot" (job: Job, spot: Spot) {
   var town = found(1)
   carry_out(job, edit town.at(spot))
-  expect obstacle(town, job, spot) == :already_done
+  expect obstacle(town, job, spot) == :already_done(job)
 }
 
 test "only a building can be sealed or pumped" {
