@@ -52,6 +52,21 @@ pub fn Game.new(number: u32) -> Game {
 
 pub fn Game.is_over(self) -> Bool { @season == term_seasons }
 
+// The idle town still has every home and shop that stood at the start, even those that were bought.
+pub fn Game.is_household(self, spot: Spot) -> Bool {
+  claim result == (@idle_town.at(spot).use is :home | :shop)
+
+  @idle_town.at(spot).has_cellar()
+}
+
+pub fn Game.households(self) -> List<Spot> {
+  claim every spot: Spot {
+    result.count(each => each == spot) == if @is_household(spot) { 1 } else { 0 }
+  }
+
+  all_spots.filter(spot => @is_household(spot))
+}
+
 pub fn Game.ledger(self, spot: Spot) -> Ledger { @ledgers[spot.index()] }
 
 pub fn Game.order(edit self, job: Job, spot: Spot) {

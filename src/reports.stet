@@ -4,6 +4,7 @@ import ./game { Game }
 import ./grid { Spot, all_spots }
 import ./plumbing { Layer }
 import ./town { Lot, Soil, Town, main_street_row }
+import ./votes { Poll }
 import ./works { Job, obstacle, price }
 
 const backed_up_pipe = 70  // centimeters of water, which is enough to reach the lowest cellars
@@ -102,6 +103,10 @@ pub fn side_effects(with_work: Flood, without: Flood) -> List<Text> {
   }
 
   lines
+}
+
+pub fn poll_line(poll: Poll) -> Text {
+  "Poll: {poll.in_favor} for you, {poll.against} against, {poll.absent} staying home."
 }
 
 pub table soil_finding(soil: Soil) -> Str {

@@ -294,3 +294,12 @@ test "repaying isn't work, and changes no water and no damage" {
   expect game.water == unpaid.water and game.latest == unpaid.latest
   expect game.money == unpaid.money - 8350 - 11_500
 }
+
+test "the poll follows the score after a storm" {
+  var game = Game(6)
+  _ = say(edit game, "seal F6 D5 D7")
+  expect say(edit game, "next").join("\n").contains("""
+    Damage so far: $75,700, against $89,900 with no work. 15% prevented.
+    Poll: 3 for you, 16 against, 18 staying home.
+    """)
+}

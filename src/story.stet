@@ -1,7 +1,8 @@
 // The game's set pieces: the briefing, the help, each season's news and the council's verdict.
 import ./game { Game, allowance, goal_percent }
 import ./maps { bed_map, town_map, water_maps }
-import ./reports { damage_report, dollars, pipe_report, rain_account, side_effects }
+import ./reports { damage_report, dollars, pipe_report, poll_line, rain_account, side_effects }
+import ./votes { Poll }
 import ./weather { season_name, storm_in, term_seasons }
 import ./works { Job, price }
 
@@ -76,7 +77,7 @@ pub fn storm_news(game: Game) -> List<Text> {
   var lines = heading("{latest.storm.millimeters} mm falls in {latest.storm.kind.label}")
   lines += water_maps(latest) + [""] + damage_report(latest, worst_lots_shown) + pipe_report(latest)
   if game.latest_without_work is some(without) { lines += [""] + side_effects(latest, without) }
-  lines + [""] + rain_account(latest.account) + ["", score(game)]
+  lines + [""] + rain_account(latest.account) + ["", score(game), poll_line(Poll(game))]
 }
 
 fn score(game: Game) -> Text {

@@ -1,0 +1,72 @@
+// Decides how each household would vote now, and counts the poll.
+import ./game { Game }
+import ./grid { Spot }
+
+pub type Side = in_favor | against | absent
+
+pub table Vote  | side: Side | label: Str {
+  freed_stream  | :in_favor  | "for: freed the stream"
+  lost_to_ditch | :against   | "against: lost to a ditch"
+  fearful       | :against   | "against: fears being next"
+  worse_off     | :against   | "against: worse off"
+  stays_home    | :absent    | "stays home"
+  better_off    | :in_favor  | "for: better off"
+  still_waiting | :against   | "against: still waiting"
+}
+
+fn is_lost_to_ditch(game: Game, spot: Spot) -> Bool {
+  lot = game.town.at(spot)
+  game.is_household(spot) and lot.use == :channel and lot.soil != :gravel
+}
+
+// The seven rules in NOTES.md, in their order. They share no helper with `vote_of`.
+spec fn vote_by_rule(game: Game, spot: Spot) -> Vote {
+  lot = game.town.at(spot)
+  ledger = game.ledger(spot)
+  loss = ledger.damage - ledger.repaid
+  is_beside_ditch = any near: Spot {
+    (near.column - spot.column).abs() + (near.row - spot.row).abs() == 1
+      and game.is_household(near)
+      and game.town.at(near).use == :channel
+      and game.town.at(near).soil is :silt | :clay
+  }
+
+  if lot.use == :channel and lot.soil == :gravel { return :freed_stream }
+  if lot.use == :channel { return :lost_to_ditch }
+  if is_beside_ditch { return :fearful }
+  if loss > ledger.yardstick { return :worse_off }
+  if ledger.yardstick == 0 { return :stays_home }
+  if 2 * loss <= ledger.yardstick { :better_off } else { :still_waiting }
+}
+
+pub fn vote_of(game: Game, household: Spot) -> Vote {
+  claim result == vote_by_rule(game, household)
+
+  lot = game.town.at(household)
+  if lot.use == :channel {
+    return if lot.soil == :gravel { :freed_stream } else { :lost_to_ditch }
+  }
+
+  if household.neighbors().any(near => is_lost_to_ditch(game, near)) { return :fearful }
+  ledger = game.ledger(household)
+  if ledger.loss() > ledger.yardstick { return :worse_off }
+  if ledger.yardstick == 0 { return :stays_home }
+  if ledger.loss() <= ledger.yardstick / 2 { :better_off } else { :still_waiting }
+}
+
+pub data Poll { in_favor: Size, against: Size, absent: Size }
+
+pub fn Poll.new(game: Game) -> Poll {
+  spec households = game.households()
+  claim result.in_favor + result.against + result.absent == households.size
+  claim result.in_favor
+    == households.count(spot => vote_by_rule(game, spot) is :freed_stream | :better_off)
+  claim result.absent == households.count(spot => vote_by_rule(game, spot) == :stays_home)
+
+  sides = game.households().map(spot => vote_of(game, spot).side)
+  Poll {
+    in_favor: sides.count(side => side == :in_favor),
+    against: sides.count(side => side == :against),
+    absent: sides.count(side => side == :absent),
+  }
+}

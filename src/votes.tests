@@ -1,0 +1,72 @@
+import ./grid { all_spots }
+
+fn lot_named(name: Str) -> Spot { Spot.parse(name) else panic("it's on the map") }
+
+// Town 6 after one storm, with $120,000 to spend.
+fn after_one_storm() -> Game {
+  var game = Game(6)
+  game.end_season()
+  game
+}
+
+test "the storm before the term brings nobody out to vote" (number: u32) {
+  game = Game(number)
+  buildings = game.town.lots.count(lot => lot.use is :home | :shop)
+  expect Poll(game) == Poll { in_favor: 0, against: 0, absent: buildings }
+}
+
+test "a building that's razed off the bed frightens just those who share a side with it" {
+  var game = Game(6)
+  game.order(:open, lot_named("E2"))
+  votes = game.households()
+    .filter(spot => vote_of(game, spot) != :stays_home)
+    .map(spot => "{spot} {vote_of(game, spot).name}")
+  expect votes == ["E1 fearful", "D2 fearful", "E2 lost_to_ditch", "F2 fearful", "E3 fearful"]
+}
+
+test "an opened yard or street frightens nobody, and has no vote" {
+  game = Game(6)
+  for spot in all_spots.filter(each => not game.town.at(each).has_cellar()) {
+    var trial = copy game
+    trial.order(:open, spot)
+    expect Poll(trial) == Poll(game)
+  }
+}
+
+test "a household that freed the stream frightens nobody, and doesn't fear a ditch" {
+  var game = after_one_storm()
+  game.order(:open, lot_named("D7"))
+  expect vote_of(game, lot_named("E7")) == :still_waiting
+  game.order(:open, lot_named("E7"))
+  expect vote_of(game, lot_named("E7")) == :lost_to_ditch
+  expect vote_of(game, lot_named("D7")) == :freed_stream
+}
+
+test "repaying wins a vote, but not from the neighbor of a ditch" {
+  var game = after_one_storm()
+  farouk = lot_named("F6")
+  _ = game.repay(farouk)
+  expect vote_of(game, farouk) == :better_off
+  game.order(:open, lot_named("E6"))
+  expect vote_of(game, farouk) == :fearful
+}
+
+test "a loss of exactly half the yardstick is still a vote in favor" {
+  var game = Game(24)
+  butcher = lot_named("H3")
+  game.end_season()
+  _ = game.repay(butcher)
+  game.end_season()
+  expect game.ledger(butcher).loss() == 10_000 and game.ledger(butcher).yardstick == 20_000
+  expect vote_of(game, butcher) == :better_off
+}
+
+test "a household that only the work flooded is against, and stays home once it's repaid" {
+  var game = Game(6)
+  for name in ["F6", "D5", "D7"] { game.order(:seal, lot_named(name)) }
+  game.end_season()
+  fischer = lot_named("B7")
+  expect game.ledger(fischer).yardstick == 0 and vote_of(game, fischer) == :worse_off
+  _ = game.repay(fischer)
+  expect vote_of(game, fischer) == :stays_home
+}
