@@ -2,7 +2,7 @@
 import ./grid { Spot }
 import ./works { Job }
 
-pub type View = map | water | report | holes | help
+pub type View = map | water | report | holes | voters | help
 
 pub type Command =
   | order(Job, List<Spot>)
@@ -58,6 +58,7 @@ test parse {
   "look b2"        => :look([b2])
   "b2 j7"          => :look([b2, j7])
   "holes"          => :show(:holes)
+  "voters"         => :show(:voters)
   "?"              => :show(:help)
   "next"           => :next
   "quit"           => :quit
@@ -70,5 +71,6 @@ test "a line with any mistake in it is refused whole" {
   expect parse("open b2 k9") fails :bad_lot
   expect parse("repay") fails :no_lot
   expect parse("repay b2 k9") fails :bad_lot
+  expect parse("voters all") fails :extra_words
   expect parse("next 3") fails :extra_words
 }

@@ -204,7 +204,7 @@ test "nothing that's printed depends on the bed or on undug soil" (number: u32, 
   everywhere = all_spots.map(each => "{each}").join(" ")
   orders =
     ["look", "seal", "pump", "drain", "widen", "open", "repay"].map(verb => "{verb} {everywhere}")
-  for line in orders + ["map", "water", "report", "holes", "help", "quit"] {
+  for line in orders + ["map", "water", "report", "holes", "voters", "help", "quit"] {
     // There's enough for one lot of any job but `open`, which would dig.
     game.money = if line.starts_with("open") { 19_000 } else { 25_000 }
     twin.money = game.money

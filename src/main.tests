@@ -61,7 +61,8 @@ test "every command's output fits in 80 columns" with scenarios {
   with_tool(() => {
     input =
       "help\nhole A1 J4 J5\nseal F3\npump E3\ndrain E3\nnext\nwiden G4\nopen D3\nlook F3 E3 D3 J5\n"
-    output = run_command("--town 1", input: input + "holes\nreport\nwater\nmap\nnext\n").stdout
+    output =
+      run_command("--town 1", input: input + "voters\nholes\nreport\nwater\nmap\nnext\n").stdout
     for line in output.lines() { expect line.size <= 80 }
   })
 }

@@ -1,10 +1,10 @@
-// Words what happened in a storm, and what's known about a lot.
+// Words what happened in a storm, how the town would vote, and what's known about a lot.
 import ./flood { Account, Flood, centimeters }
 import ./game { Game }
 import ./grid { Spot, all_spots }
 import ./plumbing { Layer }
 import ./town { Lot, Soil, Town, main_street_row }
-import ./votes { Poll }
+import ./votes { Poll, vote_of }
 import ./works { Job, obstacle, price }
 
 const backed_up_pipe = 70  // centimeters of water, which is enough to reach the lowest cellars
@@ -107,6 +107,28 @@ pub fn side_effects(with_work: Flood, without: Flood) -> List<Text> {
 
 pub fn poll_line(poll: Poll) -> Text {
   "Poll: {poll.in_favor} for you, {poll.against} against, {poll.absent} staying home."
+}
+
+fn voter_line(game: Game, spot: Spot) -> Text {
+  lot = game.town.at(spot)
+  household = "  {spot} {lot.name.pad_end(20)}"
+  label = vote_of(game, spot).label
+  if lot.use == :channel { return household + label }
+  ledger = game.ledger(spot)
+  household
+    + label.pad_end(26)
+    + dollars(ledger.loss()).pad_start(10)
+    + dollars(ledger.yardstick).pad_start(10)
+}
+
+pub fn voter_report(game: Game) -> List<Text> {
+  voters = game.households().filter(spot => vote_of(game, spot) != :stays_home)
+  var lines = voters.map(spot => voter_line(game, spot))
+  if not lines.is_empty() {
+    lines.insert(0, "     Household           Vote                            Loss   No work")
+  }
+
+  lines + [poll_line(Poll(game))]
 }
 
 pub table soil_finding(soil: Soil) -> Str {

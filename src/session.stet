@@ -5,7 +5,7 @@ import ./grid { Spot }
 import ./maps { town_map, water_maps }
 import ./reports {
   damage_report, dollars, hole_reading, hole_report, lot_report, pipe_report, rain_account,
-  soil_finding,
+  soil_finding, voter_report,
 }
 import ./story
 import ./works { Job, Refusal }
@@ -109,6 +109,7 @@ fn show(game: Game, view: View) -> List<Text> {
         + rain_account(latest.account)
     }
     :holes => hole_report(game)
+    :voters => voter_report(game)
     :help => story.help()
   }
 }

@@ -51,6 +51,8 @@ pub fn help() -> List<Text> {
                      {dollars(price(:open, :home))} for a home, {dollars(price(:open, :street))} to bridge a street, {dollars(price(:open, :shop))} for
                      a shop. It's deep on the old bed and a mere ditch elsewhere,
                      and only a pond until it joins up with the river.
+                     Razing a building off the bed loses its vote, and its
+                     neighbors' votes too.
       repay          Pays a standing home or shop its whole loss: its damage in
                      your term, less what you've repaid. `look` gives the cost.
     These are free:
@@ -58,6 +60,7 @@ pub fn help() -> List<Text> {
       look C3  describes a lot.          map     draws the town.
       water    maps the last storm.      report  lists all its damage.
       holes    reads your test holes.    quit    ends the game, which isn't saved.
+      voters   lists who's for you and against you, and why.
     """)
 }
 
