@@ -83,3 +83,15 @@ test "a reader that goes away ends the game with 141" with scenarios {
     expect process.wait_for_exit(1m) == 141
   })
 }
+
+test "the briefing tells of the vote" with scenarios {
+  with_tool(() => {
+    expect run_command("--town 6").stdout.contains("""
+      will bring the storm of the century.
+
+      Then the town votes, and you need two thirds. `voters` shows who's with you.
+
+      --- The storm before you came
+      """)
+  })
+}

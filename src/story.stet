@@ -23,6 +23,8 @@ pub fn briefing(game: Game) -> List<Text> {
     You have three years and {dollars(allowance)} a season. Prevent {goal_percent}% of the flood
     damage, and the job is yours to keep. The almanac says that your last winter
     will bring the storm of the century.
+
+    Then the town votes, and you need two thirds. `voters` shows who's with you.
     """)
     + heading("The storm before you came")
     + water_maps(game.latest)
@@ -89,40 +91,52 @@ fn score(game: Game) -> Text {
   "Damage so far: {dollars(game.damage)}, against {dollars(game.idle_damage)} with no work. {result}."
 }
 
-table judgment(percent: Int, stream_runs_free: Bool) -> Str {
-  85..           | true  => "They name the stream after you. By summer there are herons on Main Street."
-  goal_percent.. | true  => "You keep the job. Children are already damming the stream with stones."
-  goal_percent.. | false => "You keep the job. But on quiet nights you can still hear water underfoot."
-  _              | true  => "The stream is free, but too late for too many. Your successor gets the credit."
-  40..           | false => "The council thanks you for your efforts, and advertises the post."
-  0..            | false => "You're dismissed. Your files are stored in the town hall's cellar."
-  _              | false => "You're dismissed. The town would have been drier with no chief at all."
+table judgment(percent: Int, stream_runs_free: Bool, won_vote: Bool) -> Str {
+  goal_percent.. | _     | false => "The cellars are drier, but the town has had enough. You're voted out."
+  85..           | true  | true  => "They name the stream after you. By summer there are herons on Main Street."
+  goal_percent.. | true  | true  => "You keep the job. Children are already damming the stream with stones."
+  goal_percent.. | false | true  => "You keep the job. But on quiet nights you can still hear water underfoot."
+  _              | true  | _     => "The stream is free, but too late for too many. Your successor gets the credit."
+  40..           | false | _     => "The council thanks you for your efforts, and advertises the post."
+  0..            | false | _     => "You're dismissed. Your files are stored in the town hall's cellar."
+  _              | false | _     => "You're dismissed. The town would have been drier with no chief at all."
 }
 
-pub proof fn endings_are_earned(percent: Int, is_free: Bool) {
-  spec words = judgment(percent, is_free)
-  claim words.starts_with("They name") == (percent >= 85 and is_free)
-  claim (words.starts_with("They name") or words.starts_with("You keep the job")) == (percent >= 70)
+pub proof fn endings_are_earned(percent: Int, is_free: Bool, won_vote: Bool) {
+  spec words = judgment(percent, is_free, won_vote)
+  claim words.starts_with("They name") == (percent >= 85 and is_free and won_vote)
+  claim (words.starts_with("They name") or words.starts_with("You keep the job"))
+    == (percent >= 70 and won_vote)
+  claim words.starts_with("The cellars are drier") == (percent >= 70 and not won_vote)
+  claim if percent < 70 { words == judgment(percent, is_free, not won_vote) }
 }
 
 pub fn verdict(game: Game) -> List<Text> {
   proved require game.is_over()
-  claim result[result.size - 3] == judgment(game.percent_prevented(), game.stream_runs_free())
+  claim result[result.size - 3]
+    == judgment(game.percent_prevented(), game.stream_runs_free(), Poll(game).is_won())
 
+  vote = Poll(game)
   opened = game.town.bed.count(spot => game.town.at(spot).use == :channel)
   heading("The council meets") + bed_map(game) + [
     "",
     "You reopened {opened} of the stream's {game.town.bed.size} lots.",
     "You prevented {game.percent_prevented()}% of the damage, and the goal was {goal_percent}%.",
-    "{judgment(game.percent_prevented(), game.stream_runs_free())}",
+    "The vote was {vote.in_favor} for you and {vote.against} against, and you needed two thirds.",
+    "{judgment(game.percent_prevented(), game.stream_runs_free(), vote.is_won())}",
     "",
     "To try this town again, start the game with --town {game.number}.",
   ]
 }
 
-test "the job is kept exactly when the goal is met" (percent: Int, stream_runs_free: Bool) {
-  words = judgment(percent, stream_runs_free)
-  expect (words.starts_with("You keep") or words.starts_with("They name")) == (percent >= 70)
+test "the job is kept exactly when the goal is met and the vote won" (
+  percent: Int,
+  stream_runs_free: Bool,
+  won_vote: Bool,
+) {
+  words = judgment(percent, stream_runs_free, won_vote)
+  expect (words.starts_with("You keep") or words.starts_with("They name"))
+    == (percent >= 70 and won_vote)
 }
 
 test "each ending begins at its own share" {
@@ -138,6 +152,8 @@ test "each ending begins at its own share" {
     (0, false, "You're dismissed. Your files"),
     (-1, false, "You're dismissed. The town"),
   ] {
-    expect judgment(percent, is_free).starts_with(opening)
+    expect judgment(percent, is_free, true).starts_with(opening)
+    expect judgment(percent, is_free, false)
+      .starts_with(if percent >= 70 { "The cellars are drier" } else { opening })
   }
 }

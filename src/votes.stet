@@ -70,3 +70,10 @@ pub fn Poll.new(game: Game) -> Poll {
     absent: sides.count(side => side == :absent),
   }
 }
+
+pub fn Poll.is_won(self) -> Bool {
+  // It takes two thirds of those who vote.
+  claim result == (3 * @in_favor >= 2 * (@in_favor + @against))
+
+  @in_favor >= 2 * @against
+}

@@ -70,3 +70,15 @@ test "a household that only the work flooded is against, and stays home once it'
   _ = game.repay(fischer)
   expect vote_of(game, fischer) == :stays_home
 }
+
+fn wins_with(in_favor: Size, against: Size) -> Bool {
+  Poll { in_favor, against, absent: 9 }.is_won()
+}
+
+test wins_with {
+  22, 11 => true
+  21, 11 => false
+  1, 0   => true
+  1, 1   => false
+  0, 0   => true
+}
