@@ -2,6 +2,7 @@
 import ./founding { found }
 import ./game { Game, allowance, goal_percent }
 import ./grid { Spot, all_spots }
+import ./votes { Poll }
 import ./weather { term_seasons }
 import ./works { Job, price }
 
@@ -43,10 +44,11 @@ fn patch_the_worst(edit game: Game, job: Job) {
   }
 }
 
-test "a chief who follows the gravel frees the stream and meets the goal" {
+test "a chief who follows the gravel frees the stream, meets the goal and wins the vote" {
   set_time_limit(120s)
   game = play(each(1, 2, 3, 4), (edit state) => follow_the_gravel(edit state))
   expect game.stream_runs_free() and game.percent_prevented() >= goal_percent
+  expect Poll(game).is_won()
 }
 
 test "patching the wettest cellars helps, but not enough" {

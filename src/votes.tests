@@ -1,4 +1,7 @@
+import random
 import ./grid { all_spots }
+import ./reports { dollars }
+import ./session { respond }
 
 fn lot_named(name: Str) -> Spot { Spot.parse(name) else panic("it's on the map") }
 
@@ -81,4 +84,85 @@ test wins_with {
   1, 0   => true
   1, 1   => false
   0, 0   => true
+}
+
+// A plain model of one household, which is kept from the storms and the orders alone.
+data Household {
+  spot: Spot,
+  name: Text,
+  is_on_bed: Bool,
+  is_bought: Bool = false,
+  loss: Int = 0,
+  yardstick: Int = 0,
+}
+
+fn Household.vote(self, everyone: [Household]) -> Text? {
+  is_next = everyone.any(other => {
+    distance = (other.spot.column - @spot.column).abs() + (other.spot.row - @spot.row).abs()
+    distance == 1 and other.is_bought and not other.is_on_bed
+  })
+
+  if @is_bought and @is_on_bed { return "for: freed the stream" }
+  if @is_bought { return "against: lost to a ditch" }
+  if is_next { return "against: fears being next" }
+  if @loss > @yardstick { return "against: worse off" }
+  if @yardstick == 0 { return none }
+  if 2 * @loss <= @yardstick { "for: better off" } else { "against: still waiting" }
+}
+
+// What `voters` should print, with single spaces between the words.
+fn expected_page(everyone: [Household]) -> List<Text> {
+  var lines = List<Text>(), in_favor = 0, against = 0
+  for household in everyone {
+    vote = household.vote(everyone) else continue
+    if lines.is_empty() { lines.push("Household Vote Loss No work") }
+    if vote.starts_with("for") { in_favor += 1 } else { against += 1 }
+    amounts = if household.is_bought {
+      ""
+    } else {
+      " {dollars(household.loss)} {dollars(household.yardstick)}"
+    }
+
+    lines.push("{household.spot} {household.name} {vote}{amounts}")
+  }
+
+  lines + [
+    "Poll: {in_favor} for you, {against} against, {everyone.size - in_favor - against} staying home.",
+  ]
+}
+
+test "`voters` and `repay` agree with a plain model, after each order of a drawn game" (
+  number: u32,
+) {
+  set_time_limit(120s)
+  var game = Game(number), idle = copy game, rng = random.new(number)
+  var everyone = all_spots.filter(spot => game.town.at(spot).use is :home | :shop).map(spot => {
+    Household { spot, name: game.town.at(spot).name, is_on_bed: game.town.bed.has(spot) }
+  })
+
+  for _ in 0..4 {
+    game.end_season()
+    idle.end_season()
+    for edit household in everyone {
+      household.loss += game.latest.damage_at(household.spot)
+      household.yardstick += idle.latest.damage_at(household.spot)
+    }
+
+    for verb in ["repay", "open", "repay", "seal", "repay", "pump", "repay", "repay"] {
+      spot = all_spots[rng.below(all_spots.size)]
+      money = game.money
+      _ = respond(edit game, "{verb} {spot}")
+      var repaid = 0
+      if edit everyone.first_where(each => each.spot == spot) is some(household) {
+        if verb == "open" and game.money < money { household.is_bought = true }
+        if verb == "repay" and not household.is_bought and household.loss <= money {
+          repaid = replace(edit household.loss, 0)
+        }
+      }
+
+      if verb == "repay" { expect game.money == money - repaid }
+      page = respond(edit game, "voters").lines.map(line => line.words().list().join(" "))
+      expect page[..page.size - 1] == expected_page(everyone)
+    }
+  }
 }
