@@ -2,7 +2,7 @@
 // end.
 import ./flood { Flood, centimeters }
 import ./founding { found }
-import ./grid { Spot, all_spots, spot_count }
+import ./grid { Spot, all_spots, is_listed, is_listed_once, spot_count }
 import ./ledger { Ledger }
 import ./plumbing { new_basin, tank_at }
 import ./town { Lot, Town }
@@ -62,6 +62,8 @@ pub fn Game.is_household(self, spot: Spot) -> Bool {
 pub fn Game.households(self) -> List<Spot> {
   claim every spot: Spot {
     result.count(each => each == spot) == if @is_household(spot) { 1 } else { 0 }
+  } by {
+    is_listed_once(spot)
   }
 
   all_spots.filter(spot => @is_household(spot))
@@ -179,6 +181,22 @@ fn after_season(water: Basin, town: Town, storm: Storm) -> (Basin, Flood) {
   (after, flood)
 }
 
+fn record_storm(edit ledgers: [Ledger; spot_count], flood: Flood, idle_flood: Flood) {
+  claim every spot: Spot {
+    before = (old ledgers)[spot.index()]
+    after = ledgers[spot.index()]
+    after.damage == before.damage + flood.damage_at(spot)
+      and after.yardstick == before.yardstick + idle_flood.damage_at(spot)
+      and after.repaid == before.repaid
+  } by {
+    is_listed(spot)
+  }
+
+  for at, edit ledger in ledgers {
+    ledger.add_storm(flood.damage_at(all_spots[at]), idle_flood.damage_at(all_spots[at]))
+  }
+}
+
 pub fn Game.end_season(edit self) {
   require not @is_over()
   claim @season == old @season + 1
@@ -220,10 +238,7 @@ pub fn Game.end_season(edit self) {
   @damage += @latest.damage()
   idle_flood = Flood(edit @idle_water, @idle_town, storm)
   @idle_damage += idle_flood.damage()
-  for at, edit ledger in @ledgers {
-    ledger.add_storm(@latest.damage_at(all_spots[at]), idle_flood.damage_at(all_spots[at]))
-  }
-
+  record_storm(edit @ledgers, @latest, idle_flood)
   @season += 1
   if not @is_over() { @money += allowance }
 }

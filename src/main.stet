@@ -2,6 +2,7 @@
 import cli
 import io
 import ./game { Game }
+import ./ledger { Ledger }
 import ./session { respond }
 import ./storm { run_season }
 import ./story
@@ -13,6 +14,10 @@ claim never uses Basin.evaporate except [run_season]
 claim never uses Basin.flow except [run_season]
 claim never uses Basin.spill except [run_season]
 claim never uses Basin.pump except [run_season]
+
+// Only a storm adds to a ledger, and only `repay` settles one.
+claim never uses Ledger.add_storm except [Game.end_season]
+claim never uses Ledger.settle except [Game.repay]
 
 // Manage a town built over a forgotten stream. Type `help` in the game for its commands.
 data Options {

@@ -211,3 +211,31 @@ pub proof fn look_keeps_the_secret(game: Game, twin: Game, spot: Spot) {
   prove game.latest.depth_at(spot) == twin.latest.depth_at(spot)
   prove game.latest.damage_at(spot) == twin.latest.damage_at(spot)
 }
+
+// What `voters` prints doesn't depend on the bed, or on the soil of any lot that isn't open.
+pub proof fn voters_keep_the_secret(game: Game, twin: Game) {
+  require look_alike(game.town, twin.town)
+  require every at, lot in game.town.lots {
+    if lot.use == :channel { twin.town.lots[at].soil == lot.soil }
+  }
+
+  require every spot: Spot { game.is_household(spot) == twin.is_household(spot) }
+  require game.ledgers == twin.ledgers
+  claim every spot: Spot { vote_of(game, spot) == vote_of(twin, spot) }
+  claim Poll(game) == Poll(twin)
+  claim voter_report(game) == voter_report(twin)
+
+  prove game.households() == twin.households()
+  prove every spot: Spot { vote_of(game, spot) == vote_of(twin, spot) }
+  prove every spot: Spot { voter_line(game, spot) == voter_line(twin, spot) }
+  prove Poll(game) == Poll(twin)
+
+  filter_same(
+    game.households(),
+    spot => vote_of(game, spot) != :stays_home,
+    spot => vote_of(twin, spot) != :stays_home,
+  )
+  spec voters = game.households().filter(spot => vote_of(game, spot) != :stays_home)
+  prove voters == twin.households().filter(spot => vote_of(twin, spot) != :stays_home)
+  prove voters.map(spot => voter_line(game, spot)) == voters.map(spot => voter_line(twin, spot))
+}

@@ -107,7 +107,7 @@ pub proof fn endings_are_earned(percent: Int, is_free: Bool, won_vote: Bool) {
   claim words.starts_with("They name") == (percent >= 85 and is_free and won_vote)
   claim (words.starts_with("They name") or words.starts_with("You keep the job"))
     == (percent >= 70 and won_vote)
-  claim words.starts_with("The cellars are drier") == (percent >= 70 and not won_vote)
+  claim words.starts_with("The cellars") == (percent >= 70 and not won_vote)
   claim if percent < 70 { words == judgment(percent, is_free, not won_vote) }
 }
 

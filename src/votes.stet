@@ -54,6 +54,21 @@ pub fn vote_of(game: Game, household: Spot) -> Vote {
   if ledger.loss() <= ledger.yardstick / 2 { :better_off } else { :still_waiting }
 }
 
+// Whatever the rules say, nobody votes against a chief who has cost them nothing and razed nothing
+// near them, and nobody who's left in a worse state than with no chief votes in favor.
+pub proof fn votes_are_fair(game: Game, spot: Spot) {
+  require game.town.at(spot).use != :channel
+
+  spec ledger = game.ledger(spot)
+  spec side = vote_of(game, spot).side
+  claim if ledger.repaid == ledger.damage
+      and spot.neighbors().all(near => game.town.at(near).use != :channel) {
+    side != :against
+  }
+
+  claim if ledger.damage - ledger.repaid > ledger.yardstick { side == :against }
+}
+
 pub data Poll { in_favor: Size, against: Size, absent: Size }
 
 pub fn Poll.new(game: Game) -> Poll {
