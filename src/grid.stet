@@ -22,9 +22,7 @@ pub proof fn is_listed(spot: Spot) {
   prove all_spots[spot.index()].index() == spot.index()
 }
 
-pub proof fn is_listed_once(spot: Spot) {
-  claim all_spots.count(each => each == spot) == 1 by { cases spot.index() }
-}
+pub proof fn is_listed_once(spot: Spot) { claim all_spots.count(each => each == spot) == 1 }
 
 pub fn column_name(column: Column) -> Char { Char('A' + u8(column)) }
 
