@@ -1,8 +1,8 @@
 # The River Under Main Street
 
 A terminal game. You're the public works chief of a town that paved over a stream, where keeping
-one cellar dry sends the water into another. Work out where the old bed runs, and prevent 70% of
-three years' flood damage.
+one cellar dry sends the water into another. Work out where the old bed runs, prevent 70% of
+three years' flood damage, and win two thirds of the town's vote.
 
     stet build
     tmp/main              # a new town
@@ -10,7 +10,8 @@ three years' flood damage.
 
 ## Playing
 Each season you get $60,000 and a forecast. Give orders, one to a line, and type `next` for the
-storm. Water maps and a damage report follow, with whose cellars your work made drier or wetter.
+storm. Water maps and a damage report follow, with whose cellars your work made drier or wetter,
+and then a poll.
 
     hole J3 J5     dig test holes: gravel is the old bed, silt is beside it, clay is farther off
     seal F3        keep groundwater out of a cellar
@@ -18,11 +19,17 @@ storm. Water maps and a damage report follow, with whose cellars your work made 
     drain F1       lay a drain
     widen F4       replace a narrow pipe
     open J5        buy a lot, and dig the channel there
+    repay F3       pay a household for its flood damage
     next           end the season
 
 One season's money won't cover all of those, but what you don't spend carries over.
-`help` has the prices, and `look C3`, `map`, `water`, `report` and `holes` cost nothing. Water that
-comes "through the walls" is a clue to the bed. Water that comes "up the floor drain" is the sewer's.
+`help` has the prices, and `look C3`, `map`, `water`, `report`, `holes` and `voters` cost nothing.
+Water that comes "through the walls" is a clue to the bed. Water that comes "up the floor drain" is
+the sewer's.
+
+Every home and shop has a vote. You win it by halving that household's flood losses, with work or by
+repaying them, or by buying it out to free the stream. Razing a building off the bed loses its vote
+and its neighbors'. NOTES.md has the exact rules.
 
 ## What's proved
 These hold in every town, whatever has been built. Each says where its proof stops.
@@ -58,10 +65,21 @@ These hold in every town, whatever has been built. Each says where its proof sto
   can buy all of it, not counting test holes. None is dug at the start. An undug lot's soil makes no
   difference to how the town map draws that lot, to what `look` says of it, or to which jobs are
   allowed. That no other page gives the bed away, but through the water, is only tested.
+- **Repaying.** It's accepted exactly when the term isn't over, the lot is a standing home or shop
+  with a loss, and you can pay all of it. It costs just that loss, and changes nothing but your money
+  and what that household has been repaid. So no water, damage or share prevented changes. Nobody
+  is ever repaid more than their damage. The replies, and the cost that `look` prints, are only
+  tested.
+- **Votes.** A household's damage and yardstick start at zero, and each storm adds its own lot's
+  damage, with your work and with none. Its vote follows the seven rules in NOTES.md. Each home and
+  shop that stood at the start counts exactly once in a poll, on the side that it votes for. With
+  the same buildings, damages and repayments, the bed and the soil of unopened lots make no
+  difference to a vote, the poll or what `voters` lists. The wording of that list, of the poll and
+  of the final count is only tested.
 - **The ending.** Each lot's recorded high-water mark is priced by the rule in NOTES.md, and your
   total is set against the same storms in a town where nothing is done. You keep the job exactly
-  when you prevent 70%. The best ending takes 85% and every lot of the bed. Adding up the lots'
-  damages is only tested.
+  when you prevent 70%, and at least twice as many vote for you as against. The best ending takes
+  that vote, 85% and every lot of the bed. Adding up the lots' damages is only tested.
 
 The proofs are about calls that return. That the game never crashes or hangs is only tested:
 indexes, overflow and the `require` lines are checked as it runs.
@@ -71,11 +89,14 @@ indexes, overflow and the `require` lines are checked as it runs.
 - That no water goes into a cellar, a pipe or a channel that was never dug or laid.
 - That the bed passes under Main Street without touching itself, and has silt beside it.
 - The weather, and that a town's number replays it.
-- The balance, in a few towns: following the gravel wins there, and only patching cellars doesn't.
-  That isn't so in every town, as NOTES.md says.
+- The balance, in a few towns: following the gravel wins there, only patching cellars doesn't, and
+  razing the worst-hit lots seldom wins the vote. That isn't so in every town. In towns 0 to 199,
+  following the gravel keeps the job in 182. Widening Main Street once and then razing the
+  worst-hit lots keeps it in 31.
 
 ## The code
 src/water.stet holds the water, and src/plumbing.stet lays a town out as tanks and gaps, which
 src/storm.stet runs. src/mixture.stet follows where a cellar's water came from. src/game.stet has
-the seasons and the money. src/session.stet answers each line, with the help of the maps, reports
-and story modules. Only src/main.stet reads or prints.
+the seasons and the money, src/ledger.stet each lot's losses, and src/votes.stet the poll.
+src/session.stet answers each line, with the help of the maps, reports and story modules. Only
+src/main.stet reads or prints.

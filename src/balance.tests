@@ -2,6 +2,7 @@
 import ./founding { found }
 import ./game { Game, allowance, goal_percent }
 import ./grid { Spot, all_spots }
+import ./town { main_street_row }
 import ./votes { Poll }
 import ./weather { term_seasons }
 import ./works { Job, price }
@@ -56,6 +57,22 @@ test "patching the wettest cellars helps, but not enough" {
   job = each(Job.seal, :pump, :drain)
   game = play(each(1, 2), (edit state) => patch_the_worst(edit state, job))
   expect 20 <= game.percent_prevented() < goal_percent and not game.stream_runs_free()
+}
+
+test "razing the worst-hit lots meets the goal, but seldom wins the vote" {
+  set_time_limit(120s)
+  number = u32(each(0..10))
+  game = play(number, (edit state) => {
+    for spot in all_spots.filter(each => each.row == main_street_row) {
+      state.order(:widen, spot) catch _ {}
+    }
+
+    patch_the_worst(edit state, :open)
+  })
+
+  // In towns 2 and 3, most of the buildings that it razes happen to be on the bed.
+  expect game.percent_prevented() >= goal_percent
+  expect Poll(game).is_won() == (number is 2 | 3)
 }
 
 test "a term's money can buy the whole bed" {

@@ -102,7 +102,7 @@ pub fn Game.order(edit self, job: Job, spot: Spot) {
   carry_out(job, edit @town.at(spot))
 }
 
-// What `repay` would cost on this lot. Only a home or a shop that's still standing has a claim.
+// What `repay` would cost on this lot. Only a home or a shop that's still standing is owed.
 pub fn Game.amount_owed(self, spot: Spot) -> Dollars {
   if @town.at(spot).has_cellar() { @ledger(spot).loss() } else { 0 }
 }

@@ -19,7 +19,8 @@ fn is_lost_to_ditch(game: Game, spot: Spot) -> Bool {
   game.is_household(spot) and lot.use == :channel and lot.soil != :gravel
 }
 
-// The seven rules in NOTES.md, in their order. They share no helper with `vote_of`.
+// The seven rules in NOTES.md, in their order. They're written out apart from `vote_of`, so that a
+// slip in either one is caught.
 spec fn vote_by_rule(game: Game, spot: Spot) -> Vote {
   lot = game.town.at(spot)
   ledger = game.ledger(spot)

@@ -35,3 +35,9 @@ wait $!
 { head -c 10000000 /dev/zero | tr '\0' x; printf '\n\377\033[2J\nquit\n'; } > junk
 "$PROGRAM" --town 4294967295 < junk > out
 [ "$(grep -c "That isn't a command" out)" = 2 ]
+
+# A household that's named a million times on one line is repaid once.
+{ printf 'next\nrepay'; yes ' F6' | head -1000000 | tr -d '\n'; printf '\nvoters\n'; } > repayments
+"$PROGRAM" --town 6 < repayments > out
+[ "$(grep -c 'You repay' out)" = 1 ]
+expect_text out 'Poll: 1 for you, 15 against, 21 staying home.'
