@@ -1,7 +1,9 @@
 # Notes
 
 ## Open questions about the spec
-None.
+- Should `canvass` answer for a home or shop that has no test hole? Its poll would show, for free,
+  whether the lot is on the old bed, which rules 6 and 9 forbid, and a guess would break rule 11. So
+  it's refused until the lot has a hole. Answering would mean giving up those two rules.
 
 ## Rules that must always hold
 1. Every liter of rain is still stored somewhere, has evaporated, or was carried out of town.
@@ -15,6 +17,8 @@ None.
 8. No household is ever repaid more than the damage it suffered, and repaying changes no water, no
    damage figure and no share prevented.
 9. The voters tell me nothing about undug soil, except through the water.
+10. Canvassing costs nothing and changes nothing.
+11. Any poll that `canvass` gives is exactly the one that I'd see right after opening that lot.
 
 ## Other rules that a player would notice
 - A term is three years, and is judged against the same town, under the same storms, with no work
@@ -55,6 +59,11 @@ None.
   7. Otherwise: "against: still waiting".
 - `voters` lists all who don't stay home, from A1, B1 to J7, with no amounts for a bought household.
   It ends with the poll, which also follows every storm.
+- `canvass` gives the poll as it would stand with a lot opened now, whether or not I can afford it.
+  Under it come the households whose vote or reason would change, as in `voters`, with no heading or
+  amounts. Each lot that's named is answered on its own, against the town as it stands.
+- `canvass` has no poll for a lot that's already open, or for a home or shop without a test hole of
+  its own, even if the holes nearby settle its soil. A yard or a street needs no hole.
 - `repay` pays a standing household's whole loss from the budget, never a part, and may be used
   again after later storms. `look` gives the cost. It isn't work, so alone it brings no "This
   season's work" line. What was repaid isn't returned if the lot is bought later.
