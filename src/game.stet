@@ -102,6 +102,13 @@ pub fn Game.order(edit self, job: Job, spot: Spot) {
   carry_out(job, edit @town.at(spot))
 }
 
+// A copy of the game in which this lot has been opened, and nothing paid for it.
+pub fn Game.with_lot_opened(self, spot: Spot) -> Game {
+  var opened = copy self
+  carry_out(:open, edit opened.town.at(spot))
+  opened
+}
+
 // What `repay` would cost on this lot. Only a home or a shop that's still standing is owed.
 pub fn Game.amount_owed(self, spot: Spot) -> Dollars {
   if @town.at(spot).has_cellar() { @ledger(spot).loss() } else { 0 }

@@ -29,6 +29,7 @@ fn refusal_text(game: Game, refusal: Refusal) -> Text {
     :no_drain => "There's no drain here to widen."
     :in_channel => "A channel needs no drain."
     :no_loss => "Nobody here is out of pocket."
+    :soil_unknown => "The poll depends on the soil here. Dig a test hole first."
     :too_dear(price) => "That costs {dollars(price)}, and you have {dollars(game.money)}."
     :term_over => "Your term is over."
   }

@@ -1,6 +1,7 @@
-// Decides how each household would vote now, and counts the poll.
+// Decides how each household would vote, now or with one more lot opened, and counts the poll.
 import ./game { Game }
 import ./grid { Spot }
+import ./works { Refusal, obstacle }
 
 pub type Side = in_favor | against | absent
 
@@ -92,4 +93,23 @@ pub fn Poll.is_won(self) -> Bool {
   claim result == (3 * @in_favor >= 2 * (@in_favor + @against))
 
   @in_favor >= 2 * @against
+}
+
+pub data Canvass {
+  poll: Poll,
+  changes: List<(Spot, Vote)>,  // each household whose vote would change, with its new one
+}
+
+// How the town would vote if this lot were opened now, whatever that costs.
+pub fn canvass(game: Game, spot: Spot) -> Canvass {
+  if obstacle(game.town, :open, spot) is some(reason) { fail reason }
+
+  // A bought household votes by the soil under it, so its poll would be a free test hole.
+  if game.is_household(spot) and game.town.at(spot).known_soil() is none {
+    fail Refusal.soil_unknown
+  }
+
+  opened = game.with_lot_opened(spot)
+  changed = game.households().filter(each => vote_of(opened, each) != vote_of(game, each))
+  Canvass { poll: Poll(opened), changes: changed.map(each => (each, vote_of(opened, each))) }
 }

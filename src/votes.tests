@@ -74,6 +74,34 @@ test "a household that only the work flooded is against, and stays home once it'
   expect vote_of(game, fischer) == :stays_home
 }
 
+test "a canvass lists those whose reason would change, even if their side wouldn't" {
+  var game = after_one_storm()
+  young = lot_named("E6")
+  game.order(:hole, young)
+  expect canvass(game, young) == Canvass {
+    poll: Poll { in_favor: 0, against: 16, absent: 21 },
+    changes: [(young, :lost_to_ditch), (lot_named("F6"), :fearful), (lot_named("E7"), :fearful)],
+  }
+}
+
+test "before any digging, no home or shop can be canvassed, and every other lot can" (number: u32) {
+  game = Game(number)
+  for spot in all_spots {
+    if game.town.at(spot).use is :home | :shop {
+      expect canvass(game, spot) fails :soil_unknown
+    } else {
+      expect canvass(game, spot) == Canvass { poll: Poll(game), changes: [] }
+    }
+  }
+}
+
+test "a lot that's open can't be canvassed, whatever stood on it" {
+  var game = Game(6)
+  spot = lot_named(each("E2", "D7", "J3", "C4"))
+  game.order(:open, spot)
+  expect canvass(game, spot) fails :already_done(:open)
+}
+
 fn wins_with(in_favor: Size, against: Size) -> Bool {
   Poll { in_favor, against, absent: 9 }.is_won()
 }

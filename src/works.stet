@@ -42,6 +42,7 @@ pub type Refusal =
   | no_drain
   | in_channel
   | no_loss
+  | soil_unknown
   | too_dear(price: Dollars)
   | term_over
 
