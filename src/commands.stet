@@ -8,6 +8,7 @@ pub type Command =
   | order(Job, List<Spot>)
   | repay(List<Spot>)
   | look(List<Spot>)
+  | canvass(List<Spot>)
   | show(View)
   | next
   | quit
@@ -35,6 +36,7 @@ pub fn parse(line: Str) -> Command {
 
   if verb == "repay" { return :repay(parse_spots(words[1..])) }
   if verb == "look" { return :look(parse_spots(words[1..])) }
+  if verb == "canvass" { return :canvass(parse_spots(words[1..])) }
   if Spot.parse(verb) is not none { return :look(parse_spots(words)) }
   command: Command = match verb {
     "next" => :next
@@ -57,6 +59,7 @@ test parse {
   "Repay b2, j7"   => :repay([b2, j7])
   "look b2"        => :look([b2])
   "b2 j7"          => :look([b2, j7])
+  "Canvass b2, j7" => :canvass([b2, j7])
   "holes"          => :show(:holes)
   "voters"         => :show(:voters)
   "?"              => :show(:help)
@@ -71,6 +74,8 @@ test "a line with any mistake in it is refused whole" {
   expect parse("open b2 k9") fails :bad_lot
   expect parse("repay") fails :no_lot
   expect parse("repay b2 k9") fails :bad_lot
+  expect parse("canvass") fails :no_lot
+  expect parse("canvass b2 k9") fails :bad_lot
   expect parse("voters all") fails :extra_words
   expect parse("next 3") fails :extra_words
 }

@@ -4,7 +4,7 @@ import ./game { Game }
 import ./grid { Spot, all_spots }
 import ./plumbing { Layer }
 import ./town { Lot, Soil, Town, main_street_row }
-import ./votes { Poll, vote_of }
+import ./votes { Poll, canvass, vote_of }
 import ./works { Job, obstacle, price }
 
 const backed_up_pipe = 70  // centimeters of water, which is enough to reach the lowest cellars
@@ -105,15 +105,20 @@ pub fn side_effects(with_work: Flood, without: Flood) -> List<Text> {
   lines
 }
 
-pub fn poll_line(poll: Poll) -> Text {
-  "Poll: {poll.in_favor} for you, {poll.against} against, {poll.absent} staying home."
+fn tally(poll: Poll) -> Text {
+  "{poll.in_favor} for you, {poll.against} against, {poll.absent} staying home"
+}
+
+pub fn poll_line(poll: Poll) -> Text { "Poll: {tally(poll)}." }
+
+fn household_columns(game: Game, spot: Spot) -> Text {
+  "  {spot} {game.town.at(spot).name.pad_end(20)}"
 }
 
 fn voter_line(game: Game, spot: Spot) -> Text {
-  lot = game.town.at(spot)
-  household = "  {spot} {lot.name.pad_end(20)}"
+  household = household_columns(game, spot)
   label = vote_of(game, spot).label
-  if lot.use == :channel { return household + label }
+  if game.town.at(spot).use == :channel { return household + label }
   ledger = game.ledger(spot)
   household
     + label.pad_end(26)
@@ -129,6 +134,13 @@ pub fn voter_report(game: Game) -> List<Text> {
   }
 
   lines + [poll_line(Poll(game))]
+}
+
+// Fails with a Refusal if the lot has no poll to give.
+pub fn canvass_report(game: Game, spot: Spot) -> List<Text> {
+  outcome = canvass(game, spot)
+  ["{spot}: Opening it would leave {tally(outcome.poll)}."]
+    + outcome.changes.map(((household, vote)) => household_columns(game, household) + vote.label)
 }
 
 pub table soil_finding(soil: Soil) -> Str {

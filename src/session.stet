@@ -4,8 +4,8 @@ import ./game { Game }
 import ./grid { Spot }
 import ./maps { town_map, water_maps }
 import ./reports {
-  damage_report, dollars, hole_reading, hole_report, lot_report, pipe_report, rain_account,
-  soil_finding, voter_report,
+  canvass_report, damage_report, dollars, hole_reading, hole_report, lot_report, pipe_report,
+  rain_account, soil_finding, voter_report,
 }
 import ./story
 import ./works { Job, Refusal }
@@ -99,6 +99,10 @@ fn repay_each(edit game: Game, spots: [Spot]) -> List<Text> {
   lines
 }
 
+fn canvass_reply(game: Game, spot: Spot) -> List<Text> {
+  canvass_report(game, spot) catch refusal { ["{spot}: {refusal_text(game, refusal)}"] }
+}
+
 fn show(game: Game, view: View) -> List<Text> {
   latest = game.latest
   match view {
@@ -119,7 +123,8 @@ pub fn respond(edit game: Game, line: Str) -> Reply {
   require not game.is_over()
   claim result.is_last or not game.is_over()
 
-  // Only an order, `repay` or `next` changes anything, so looking and mistyping are free.
+  // Only an order, `repay` or `next` changes anything, so looking, canvassing and mistyping are
+  // free.
   claim (parse(line) returns :order(_, _) | :repay(_) | :next) or identical(game, old game)
 
   // No line but `next` touches the water, however many orders it holds.
@@ -146,6 +151,7 @@ pub fn respond(edit game: Game, line: Str) -> Reply {
     :order(job, spots) => give_orders(edit game, job, spots)
     :repay(spots) => repay_each(edit game, spots)
     :look(spots) => spots.flat_map(spot => lot_report(game, spot))
+    :canvass(spots) => spots.flat_map(spot => canvass_reply(game, spot))
     :show(view) => show(game, view)
     :nothing => []
     :quit => return Reply { lines: ["You hand in your boots."], is_last: true }

@@ -115,6 +115,7 @@ test "looking, mistyping and being refused change nothing" {
       "holes",
       "voters",
       "b2",
+      "canvass A1 B1",
       "",
       "hole",
       "seal A1",

@@ -63,6 +63,8 @@ pub fn help() -> List<Text> {
       water    maps the last storm.      report  lists all its damage.
       holes    reads your test holes.    quit    ends the game, which isn't saved.
       voters   lists who's for you and against you, and why.
+      canvass  gives the poll as it would stand if you opened a lot now, as in
+               `canvass E2`. A home or a shop needs a test hole first.
     """)
 }
 

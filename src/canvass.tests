@@ -1,0 +1,154 @@
+// Plays `canvass` through the session, as a player would.
+import ./game { Game }
+import ./session { respond }
+
+// Returns the reply to a line, without the status line that ends it.
+fn say(edit game: Game, line: Str) -> Text {
+  lines = respond(edit game, line).lines
+  lines[..lines.size - 1].join("\n")
+}
+
+fn town_6_after(input: [Str]) -> Game {
+  var game = Game(6)
+  for line in input { _ = say(edit game, line) }
+  game
+}
+
+test "a canvass shows who would turn against a ditch, and who would free the stream" {
+  var game = town_6_after(["hole E2 D7"])
+  expect say(edit game, "canvass E2") == """
+    E2: Opening it would leave 0 for you, 5 against, 32 staying home.
+      E1 the Dubois house    against: fears being next
+      D2 the Kaplan house    against: fears being next
+      E2 the Singh house     against: lost to a ditch
+      F2 the Eklund house    against: fears being next
+      E3 the laundry         against: fears being next
+    """
+
+  expect say(edit game, "canvass D7") == """
+    D7: Opening it would leave 1 for you, 0 against, 36 staying home.
+      D7 the Okafor house    for: freed the stream
+    """
+
+  expect say(edit game, "voters") == "Poll: 0 for you, 0 against, 37 staying home."
+}
+
+test "a canvass gives the poll that follows the opening" {
+  var game = town_6_after(["next", "hole E6"])
+  expect say(edit game, "canvass E6") == """
+    E6: Opening it would leave 0 for you, 16 against, 21 staying home.
+      E6 the Young house     against: lost to a ditch
+      F6 the Farouk house    against: fears being next
+      E7 the Tran house      against: fears being next
+    """
+
+  _ = say(edit game, "open E6")
+  expect say(edit game, "voters").ends_with("Poll: 0 for you, 16 against, 21 staying home.")
+}
+
+test "a yard or a street changes no vote, and an open or mistyped lot has no poll" {
+  var game = town_6_after(["open J3", "next"])
+  expect say(edit game, "canvass B1 C4 J3") == """
+    B1: Opening it would leave 6 for you, 10 against, 21 staying home.
+    C4: Opening it would leave 6 for you, 10 against, 21 staying home.
+    J3: It's already open.
+    """
+
+  expect say(edit game, "canvass") == "Say which lot, as in `hole J4` or `look B2 B3`."
+  expect say(edit game, "canvass B1 K9") == "Lots are named from A1 to J7. Nothing was done."
+}
+
+test "each lot is canvassed on its own, even with no money to buy it" {
+  var game = town_6_after(["hole E6 F6 D5", "seal F3 E3 D3"])
+  expect say(edit game, "canvass E6 F6 E6") == """
+    E6: Opening it would leave 0 for you, 3 against, 34 staying home.
+      E6 the Young house     against: lost to a ditch
+      F6 the Farouk house    against: fears being next
+      E7 the Tran house      against: fears being next
+    F6: Opening it would leave 0 for you, 3 against, 34 staying home.
+      E6 the Young house     against: fears being next
+      F6 the Farouk house    against: lost to a ditch
+      F7 the Hale house      against: fears being next
+    E6: Opening it would leave 0 for you, 3 against, 34 staying home.
+      E6 the Young house     against: lost to a ditch
+      F6 the Farouk house    against: fears being next
+      E7 the Tran house      against: fears being next
+    """
+
+  expect say(edit game, "Canvass d5, j2") == """
+    D5: Opening it would leave 1 for you, 0 against, 36 staying home.
+      D5 the butcher         for: freed the stream
+    J2: Opening it would leave 0 for you, 0 against, 37 staying home.
+    """
+
+  expect say(edit game, "open D5") == "D5: That costs $45,000, and you have $0."
+}
+
+test "a canvass leaves out those who already fear a ditch, or have been bought" {
+  var game = town_6_after(["next", "hole F6 E7 D7 F7", "open E6"])
+  expect say(edit game, "canvass F6 E7 D7 E6") == """
+    F6: Opening it would leave 0 for you, 16 against, 21 staying home.
+      F6 the Farouk house    against: lost to a ditch
+      F7 the Hale house      against: fears being next
+    E7: Opening it would leave 0 for you, 16 against, 21 staying home.
+      D7 the Okafor house    against: fears being next
+      E7 the Tran house      against: lost to a ditch
+      F7 the Hale house      against: fears being next
+    D7: Opening it would leave 1 for you, 15 against, 21 staying home.
+      D7 the Okafor house    for: freed the stream
+    E6: It's already open.
+    """
+
+  _ = say(edit game, "open D7")
+  expect say(edit game, "canvass E7 F7") == """
+    E7: Opening it would leave 1 for you, 15 against, 21 staying home.
+      E7 the Tran house      against: lost to a ditch
+      F7 the Hale house      against: fears being next
+    F7: Opening it would leave 1 for you, 15 against, 21 staying home.
+      F7 the Hale house      against: lost to a ditch
+    """
+}
+
+test "a canvass goes by the repayments and the storms so far" {
+  var game = town_6_after(["next", "hole H3"])
+  expect say(edit game, "canvass H3") == """
+    H3: Opening it would leave 0 for you, 16 against, 21 staying home.
+      H2 the Nakamura house  against: fears being next
+      H3 the cinema          against: lost to a ditch
+      I3 the hotel           against: fears being next
+    """
+
+  _ = say(edit game, "repay I3 H2")
+  expect say(edit game, "voters").ends_with("Poll: 2 for you, 14 against, 21 staying home.")
+  expect say(edit game, "canvass H3") == """
+    H3: Opening it would leave 0 for you, 16 against, 21 staying home.
+      H2 the Nakamura house  against: fears being next
+      H3 the cinema          against: lost to a ditch
+      I3 the hotel           against: fears being next
+    """
+
+  _ = say(edit game, "next")
+  expect say(edit game, "canvass H3") == """
+    H3: Opening it would leave 0 for you, 22 against, 15 staying home.
+      H2 the Nakamura house  against: fears being next
+      H3 the cinema          against: lost to a ditch
+      I3 the hotel           against: fears being next
+    """
+}
+
+test "an undug home or shop gets the same line on the bed and off it, and the rest are answered" {
+  var game = Game(6)
+  expect say(edit game, "canvass E2 D7 D5 J2") == """
+    E2: The poll depends on the soil here. Dig a test hole first.
+    D7: The poll depends on the soil here. Dig a test hole first.
+    D5: The poll depends on the soil here. Dig a test hole first.
+    J2: Opening it would leave 0 for you, 0 against, 37 staying home.
+    """
+}
+
+test "the help lists `canvass` among the free commands" {
+  var game = Game(6)
+  help = say(edit game, "help")
+  (_, some(free)) = help.cut_text("These are free:") else panic("the help has that heading")
+  expect free.contains("\n  canvass  gives the poll")
+}
