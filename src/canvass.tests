@@ -1,5 +1,7 @@
 // Plays `canvass` through the session, as a player would.
+import random
 import ./game { Game }
+import ./grid { Spot, all_spots }
 import ./session { respond }
 
 // Returns the reply to a line, without the status line that ends it.
@@ -151,4 +153,58 @@ test "the help lists `canvass` among the free commands" {
   help = say(edit game, "help")
   (_, some(free)) = help.cut_text("These are free:") else panic("the help has that heading")
   expect free.contains("\n  canvass  gives the poll")
+}
+
+// Plays two seasons with orders on drawn lots, and leaves enough money to open any one more.
+fn drawn_game(number: u32) -> Game {
+  var game = Game(number), rng = random.new(number)
+  for _ in 0..2 {
+    for verb in "hole hole hole hole hole hole open repay repay seal".words() {
+      _ = say(edit game, "{verb} {all_spots[rng.below(all_spots.size)]}")
+    }
+
+    _ = say(edit game, "next")
+  }
+
+  game
+}
+
+// The households that `voters` lists, with their amounts cut off.
+fn listed_votes(edit game: Game) -> List<Text> {
+  page = say(edit game, "voters")
+  rows = page.lines().filter(line => line.contains("for: ") or line.contains("against: "))
+  rows.map(row => "{row.cut('$').0.trim_end()}")
+}
+
+// What `canvass` should say, found by really opening the lot and comparing two pages of `voters`.
+fn found_by_opening(game: Game, spot: Spot) -> Text {
+  var trial = copy game
+  before = listed_votes(edit trial)
+  expect say(edit trial, "open {spot}").contains("You dig through")
+  changed = listed_votes(edit trial).filter(row => not before.has(row))
+  page = say(edit trial, "voters")
+  (_, some(counts)) = page.cut_text("Poll: ") else panic("`voters` ends with the poll")
+  (["{spot}: Opening it would leave {counts}"] + changed).join("\n")
+}
+
+test "in a drawn game, each canvass matches really opening the lot, and changes nothing" (
+  number: u32,
+) {
+  set_time_limit(120s)
+  before = drawn_game(number)
+  var game = copy before
+  for spot in all_spots {
+    lot = before.town.at(spot)
+    expected = if lot.use == :channel {
+      "{spot}: It's already open."
+    } else if lot.use is :home | :shop and not lot.has_hole {
+      "{spot}: The poll depends on the soil here. Dig a test hole first."
+    } else {
+      found_by_opening(before, spot)
+    }
+
+    expect say(edit game, "canvass {spot}") == expected
+  }
+
+  expect game == before
 }

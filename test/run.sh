@@ -41,3 +41,11 @@ wait $!
 "$PROGRAM" --town 6 < repayments > out
 [ "$(grep -c 'You repay' out)" = 1 ]
 expect_text out 'Poll: 1 for you, 15 against, 21 staying home.'
+
+# A lot that's named 100,000 times on one line gets the same canvass each time, for nothing.
+{ printf 'hole E2\ncanvass'; yes ' E2' | head -100000 | tr -d '\n'; printf '\nvoters\n'; } > asks
+"$PROGRAM" --town 6 < asks > out
+[ "$(grep -c '^E2: Opening it would leave 0 for you, 5 against, 32 staying home' out)" = 100000 ]
+[ "$(grep -c 'fears being next' out)" = 400000 ]
+[ "$(grep -cF '$58,000 to spend' out)" = 3 ]
+expect_text out 'Poll: 0 for you, 0 against, 37 staying home.'
