@@ -209,7 +209,7 @@ pub fn lot_report(game: Game, spot: Spot) -> List<Text> {
   lines
 }
 
-spec fn look_alike(town: Town, twin: Town) -> Bool {
+pub spec fn look_alike(town: Town, twin: Town) -> Bool {
   every at, lot in town.lots { twin.lots[at] == Lot { ..lot, soil: twin.lots[at].soil } }
 }
 

@@ -102,6 +102,10 @@ pub data Canvass {
 
 // How the town would vote if this lot were opened now, whatever that costs.
 pub fn canvass(game: Game, spot: Spot) -> Canvass {
+  // Money makes no difference. Only an open lot, or a household with no test hole, is refused.
+  spec lot = game.town.at(spot)
+  claim succeeds == (lot.use != :channel and (lot.has_hole or not game.is_household(spot)))
+
   if obstacle(game.town, :open, spot) is some(reason) { fail reason }
 
   // A bought household votes by the soil under it, so its poll would be a free test hole.
@@ -112,4 +116,20 @@ pub fn canvass(game: Game, spot: Spot) -> Canvass {
   opened = game.with_lot_opened(spot)
   changed = game.households().filter(each => vote_of(opened, each) != vote_of(game, each))
   Canvass { poll: Poll(opened), changes: changed.map(each => (each, vote_of(opened, each))) }
+}
+
+// A canvass gives just the poll and the changed votes that a real order to open the lot brings.
+pub fn canvass_comes_true(game: Game, spot: Spot) -> ProofOnly<Bool> {
+  claim if succeeds { result }
+
+  foretold = canvass(game, spot)
+  var after = copy game
+  after.order(:open, spot)
+  proof_only(
+    foretold.poll == Poll(after)
+      and foretold.changes
+        == game.households()
+          .filter(each => vote_of(after, each) != vote_of(game, each))
+          .map(each => (each, vote_of(after, each)))
+  )
 }
