@@ -31,6 +31,10 @@ Every home and shop has a vote. You win it by halving that household's flood los
 repaying them, or by buying it out to free the stream. Razing a building off the bed loses its vote
 and its neighbors'. NOTES.md has the exact rules.
 
+`canvass E2` is free, and gives the poll as it would stand if you opened that lot now, with the
+households that would change. A home or a shop needs a test hole first, since its vote would tell
+you whether it's on the bed.
+
 ## What's proved
 These hold in every town, whatever has been built. Each says where its proof stops.
 
@@ -76,6 +80,11 @@ These hold in every town, whatever has been built. Each says where its proof sto
   the same buildings, damages and repayments, the bed and the soil of unopened lots make no
   difference to a vote, the poll or what `voters` lists. The wording of that list, of the poll and
   of the final count is only tested.
+- **Canvassing.** It costs nothing and changes nothing. It gives a poll for every lot but one that's
+  open, or a home or shop with no test hole. That poll and the changed votes are just what an
+  accepted order to open the lot brings. With the same buildings, work, damages and repayments, your
+  money, the bed and the soil of undug lots make no difference to the reply. Its wording, reading
+  the line, and that each lot you name is answered in turn are only tested.
 - **The ending.** Each lot's recorded high-water mark is priced by the rule in NOTES.md, and your
   total is set against the same storms in a town where nothing is done. You keep the job exactly
   when you prevent 70%, and at least twice as many vote for you as against. The best ending takes
@@ -97,6 +106,6 @@ indexes, overflow and the `require` lines are checked as it runs.
 ## The code
 src/water.stet holds the water, and src/plumbing.stet lays a town out as tanks and gaps, which
 src/storm.stet runs. src/mixture.stet follows where a cellar's water came from. src/game.stet has
-the seasons and the money, src/ledger.stet each lot's losses, and src/votes.stet the poll.
-src/session.stet answers each line, with the help of the maps, reports and story modules. Only
-src/main.stet reads or prints.
+the seasons and the money, src/ledger.stet each lot's losses, and src/votes.stet the poll and the
+canvass. src/session.stet answers each line, with the help of the maps, reports and story modules.
+Only src/main.stet reads or prints.
