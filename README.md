@@ -36,62 +36,59 @@ households that would change. A home or a shop needs a test hole first, since it
 you whether it's on the bed.
 
 ## What's proved
-These hold in every town, whatever has been built. Each says where its proof stops.
+These hold in every town, whatever has been built. Three gaps apply to all of them:
 
-- **Rain.** All of it is stored, evaporated or carried out of town, to the liter. Each season's
-  account gives the true amount of each, and its rain is exactly the storm's depth over the town and
-  its hills. Rain lands only outdoors. That it falls evenly, and the printed account, are only
-  tested.
-- **Flow.** Water that flows between two places goes to the one with the lower level, and never so
-  far that the levels cross. It flows only within a lot, to the next lot, between the hills and the
-  old bed, or between a shop and Main Street's sewer. That each of those ways is there just when
-  it should be, and the heights of the floors that levels are measured from, are only tested.
-- **Pumps.** Just the cellars that have a pump are pumped. Each pump moves 800 liters, or what's
-  there, in each of a season's 500 steps, and loses none. The water goes to the same lot or the
+- The proofs cover what the game works out. Reading your line, and printing the right words and
+  numbers in reply, are only tested, except where a rule below says more.
+- Damage and a hole's crest go by the season's high-water mark. The mark is proved to be no lower
+  than the water at the season's start or end. That it's exactly the highest water is only tested.
+- That the game never crashes or hangs is only tested.
+
+The rules:
+
+- **Rain.** All of it is stored, evaporated or carried out of town, to the liter, and each season's
+  account has the true amounts. A storm drops exactly its depth over the town and its hills, and
+  only outdoors. That it falls evenly is only tested.
+- **Flow.** Unless it's pumped, water goes to the lower level, and never so far that the levels
+  cross. It flows only within a lot, to the next lot, between the hills and the old bed, or between
+  a shop and Main Street's sewer. That the right places are joined, and lie at the right heights, is
+  only tested.
+- **Leaving town.** Water is carried out only from the lots on the river bank, and never from a
+  cellar. It has to stand above its outlet, and no outlet below ground is lower than the river.
+- **Pumps.** Every cellar with a pump is pumped, and no other. In each of a season's 500 steps, a
+  pump moves 800 liters, or what's there, and loses none. The water goes to the same lot or the
   next, and never straight into a cellar. Whether a channel, a drain or the ground gets it is only
   tested.
-- **Seals.** No order adds, removes or moves any water: only `next` does. Water is carried out of
-  town only from the lots on the river bank, from above its outlet, and never from a cellar. No
-  outlet below ground is lower than the river. Unless it evaporates or is pumped, none enters or
-  leaves a sealed cellar below the top of the seal (or of the doorstep, were that lower). No work
-  changes how fast a place dries. The rate itself is tested only for cellars.
-- **Test holes.** A hole's present reading is within half a centimeter of the groundwater, and
-  that's the number in the sentence that `hole` replies with. Its crest is as close to the storm's
-  recorded high-water mark, which is no lower than the water that the season began or ended with.
-  That the mark is just the season's highest water, the crest's wording, and the sentences' way to
-  the screen in `hole`, `holes` and `look` are only tested.
+- **Seals.** Sealing adds, removes and moves no water, and nor does any other order. Below the top
+  of its seal, no water enters a sealed cellar, and none leaves except by drying or by a pump. No
+  work changes how fast a place dries. The rate itself is only tested, and only for cellars.
+- **Test holes.** A hole reads the groundwater to within half a centimeter, and the sentence "Water
+  stands…" gives that number. Its crest is within half a centimeter of the high-water mark.
 - **Orders.** An order is accepted exactly when the term isn't over, the job is allowed there and
   you can pay. It costs the listed price, and does that job on that lot alone. One that's refused
   changes nothing, and nor does looking or a mistyped line. Each lot that you name is ordered once,
-  in turn. You get $60,000 a season. Reading a line as an order, and the prices that `help` and
-  `look` print, are only tested.
-- **The bed.** It's an unbroken course of gravel from the hills to the river, and a term's $720,000
-  can buy all of it, not counting test holes. None is dug at the start. An undug lot's soil makes no
-  difference to how the town map draws that lot, to what `look` says of it, or to which jobs are
-  allowed. That no other page gives the bed away, but through the water, is only tested.
+  in turn. You get $60,000 a season.
+- **The bed.** It's an unbroken course of gravel from the hills to the river, and none is dug at the
+  start. A term's $720,000 can buy all of it, not counting test holes.
+- **The bed's secret.** Flooding is a clue to the bed. Apart from that, undug soil makes no
+  difference to which jobs are allowed, or to what `look`, `voters` and `canvass` say. That the maps
+  and the other reports don't give it away is only tested.
 - **Repaying.** It's accepted exactly when the term isn't over, the lot is a standing home or shop
   with a loss, and you can pay all of it. It costs just that loss, and changes nothing but your money
   and what that household has been repaid. So no water, damage or share prevented changes. Nobody
-  is ever repaid more than their damage. The replies, and the cost that `look` prints, are only
-  tested.
-- **Votes.** A household's damage and yardstick start at zero, and each storm adds its own lot's
-  damage, with your work and with none. Its vote follows the seven rules in NOTES.md. Each home and
-  shop that stood at the start counts exactly once in a poll, on the side that it votes for. With
-  the same buildings, damages and repayments, the bed and the soil of unopened lots make no
-  difference to a vote, the poll or what `voters` lists. The wording of that list, of the poll and
-  of the final count is only tested.
-- **Canvassing.** It costs nothing and changes nothing. It gives a poll for every lot but one that's
-  open, or a home or shop with no test hole. That poll and the changed votes are just what an
-  accepted order to open the lot brings. With the same buildings, work, damages and repayments, your
-  money, the bed and the soil of undug lots make no difference to the reply. Its wording, reading
-  the line, and that each lot you name is answered in turn are only tested.
-- **The ending.** Each lot's recorded high-water mark is priced by the rule in NOTES.md, and your
-  total is set against the same storms in a town where nothing is done. You keep the job exactly
-  when you prevent 70%, and at least twice as many vote for you as against. The best ending takes
-  that vote, 85% and every lot of the bed. Adding up the lots' damages is only tested.
-
-The proofs are about calls that return. That the game never crashes or hangs is only tested:
-indexes, overflow and the `require` lines are checked as it runs.
+  is ever repaid more than their damage.
+- **Votes.** A household's damage starts at zero, and each storm adds its own lot's. The same goes
+  for the damage that it would have had with no work done. It votes by the seven rules in NOTES.md.
+  Each home and shop that stood at the start counts exactly once in a poll, on the side that it
+  votes for. Who `voters` lists, and with what amounts, is only tested.
+- **Canvassing.** It costs nothing and changes nothing. It's refused only for a lot that's open, or
+  a home or shop with no test hole, and your money makes no difference. The poll and the changed
+  votes that it works out are exactly those that opening the lot would bring. That the reply shows
+  them as they are, for each lot that you name, is only tested.
+- **The ending.** Each lot's damage is priced by the rule in NOTES.md, and your total is set against
+  the same storms in a town where nothing is done. You keep the job exactly when you prevent at
+  least 70%, and at least twice as many vote for you as against. The best ending takes that vote,
+  85% and every lot of the bed. Adding up the lots' damages is only tested.
 
 ## What else is only tested
 - The printed maps and reports, including how water got into a cellar.
@@ -101,7 +98,7 @@ indexes, overflow and the `require` lines are checked as it runs.
 - The balance, in a few towns: following the gravel wins there, only patching cellars doesn't, and
   razing the worst-hit lots seldom wins the vote. That isn't so in every town. In towns 0 to 199,
   following the gravel keeps the job in 182. Widening Main Street once and then razing the
-  worst-hit lots keeps it in 31.
+  worst-hit lots keeps it in 31, and giving them drains and pumps instead keeps it in 77.
 
 ## The code
 src/water.stet holds the water, and src/plumbing.stet lays a town out as tanks and gaps, which
