@@ -35,3 +35,40 @@ None of these breaks a stated rule.
 5. **`canvass` asks for a hole even where the answer is known.** In town 6, `hole D1` finds clay, so
    E1 is off the bed. `canvass E1` still says "Dig a test hole first", which costs $2,000. This
    belongs with the open question in NOTES.md.
+
+## 2027-01-07, of d488a03
+No bug found. This review looked at the water and the printed maps and reports, which the first one
+didn't model.
+
+### What I tried
+- 1,000 whole terms of random work on the built game, against a model of the water. It checked both
+  water maps, the town map, each damage line, the sewer line, the rain account, the holes' levels
+  and crests, and "This season's work" with its drier and wetter cellars. All matched. The model's
+  flows were written from the code, so it checks the reports, and not the choice of physics. It
+  traced each cellar's water in its own way, and always agreed on how the water got in.
+- In that model, each seal, pump, drain, widening and opening alone, for the first storm of towns 0
+  to 199. No seal or pump made its own cellar wetter. Sealing a wet cellar raised another by 2 cm or
+  more in 60% of cases, as the spec intends.
+- 2,000 towns with no work done. Every storm fit its forecast, and every town had damage to prevent.
+- A real terminal, with Ctrl-C, Ctrl-D, an arrow key and pasted lines, and a caller that waits for
+  each prompt over a pipe. Also bad UTF-8, a 200 MB line, a folder as input and a full output device.
+
+### For the owner to decide
+NOTES.md or `help` allows each of these, but a player could be misled. Each example was run on the
+built game, and the counts across towns come from the model.
+1. **The sewer can flood shops with no word that it backed up.** With `--town 32`, `widen H4` and
+   `next`, D3 takes 11 cm "up the floor drain". There's no sewer line, though E4 is still narrow.
+   Once Main Street is all wide, the line can never appear, yet shops still flood that way in 199 of
+   towns 0 to 199. With `--town 23`, `widen G4 H4` and two `next`s, that costs $37,000 in one storm.
+   Should the report say that the sewer was full?
+2. **A drain often floods a dry home.** With `--town 159`, `drain H2` and `next`, H2 takes 72 cm
+   instead of 1, and loses $11,800. A lone drain on a home that the first storm would have spared
+   floods it in 47% of cases. `help` does say that a drain can run backward, but it can't be taken
+   out again, and closing it takes an $18,000 seal.
+3. **The storm before the term can count against the chief.** With `--town 61`, `seal I6` and
+   `next`, I6 is charged $1,300 for 2 cm "left from before", all of it from that storm. NOTES.md says
+   both that this storm doesn't count, and that damage may go by the water that a season began
+   with. It's rare: 2 cellars in towns 0 to 199.
+4. **A hole can say "rose" of water that never did.** With `--town 27`, `hole C7` and `next`, `holes`
+   reads 228 cm down. After another `next`, it says "Water stands 241 cm down, and rose to 228 cm
+   down in the last storm." The number is right, but it's just where the season began.
