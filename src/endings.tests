@@ -158,3 +158,76 @@ test "the vote is printed below the goal too, and leaves the judgment as it was"
     You're dismissed. Your files are stored in the town hall's cellar.
     """
 }
+
+test "the last storm lists every damaged lot and every voter, before the council meets" {
+  output = play_term(1, [""; 12]).join("\n")
+  (_, some(last_storm)) =
+    output.cut_text("mm falls in the hundred-year") else panic("it ends the term")
+  (_, some(news)) = last_storm.cut_text("\n\n") else panic("a blank line follows the maps")
+  expect news.cut_text("\n\n--- The council meets").0 == """
+    Damage: $321,700 on 27 lots.
+      F3 the toyshop          96 cm up the floor drain  $26,000
+      E3 the tailor           92 cm up the floor drain  $25,000
+      E5 the theater          90 cm up the floor drain  $24,500
+      B5 the butcher          78 cm through the walls   $21,500
+      B3 the diner            77 cm through the walls   $21,250
+      F5 the library          66 cm up the floor drain  $18,500
+      A5 the tavern           59 cm through the walls   $16,750
+      H3 the pharmacy         54 cm through the walls   $15,500
+      J5 the laundry          46 cm through the walls   $13,500
+      A3 the grocery          42 cm up the floor drain  $12,500
+      D2 the Russo house      71 cm through the walls   $11,650
+      F2 the Costa house      71 cm through the walls   $11,650
+      F1 the Baptiste house   69 cm through the walls   $11,350
+      E2 the Varga house      67 cm through the walls   $11,050
+      B6 the Mbeki house      53 cm through the walls    $8,950
+      H2 the Larsen house     51 cm through the walls    $8,650
+      I5 the barbershop       26 cm through the walls    $8,500
+      E1 the Singh house      49 cm through the walls    $8,350
+      I2 the Abbott house     46 cm through the walls    $7,900
+      B2 the Chen house       45 cm through the walls    $7,750
+      A6 the Lopez house      40 cm through the walls    $7,000
+      J3 the bookshop         18 cm through the walls    $6,500
+      D1 the Reyes house      36 cm through the walls    $6,400
+      H5 the florist          15 cm through the walls    $5,750
+      I6 the Kim house         9 cm through the walls    $2,350
+      H1 the Jansen house      4 cm through the walls    $1,600
+      J2 the Quinn house       2 cm through the walls    $1,300
+    The Main Street sewer backed up behind narrow pipe at F4 G4.
+
+    Of 14,700,000 liters of rain, 12,866,670 were carried out of town,
+    901,822 evaporated, and 931,508 are stored in the valley.
+
+    Damage so far: $1,388,000, against $1,388,000 with no work. 0% prevented.
+         Household           Vote                            Loss   No work
+      D1 the Reyes house     against: still waiting        $8,600    $8,600
+      E1 the Singh house     against: still waiting       $26,600   $26,600
+      F1 the Baptiste house  against: still waiting       $63,600   $63,600
+      H1 the Jansen house    against: still waiting        $2,900    $2,900
+      B2 the Chen house      against: still waiting       $15,050   $15,050
+      D2 the Russo house     against: still waiting       $41,950   $41,950
+      E2 the Varga house     against: still waiting       $37,650   $37,650
+      F2 the Costa house     against: still waiting       $47,900   $47,900
+      H2 the Larsen house    against: still waiting       $48,900   $48,900
+      I2 the Abbott house    against: still waiting       $46,650   $46,650
+      J2 the Quinn house     against: still waiting        $1,300    $1,300
+      A3 the grocery         against: still waiting       $15,000   $15,000
+      B3 the diner           against: still waiting       $69,000   $69,000
+      E3 the tailor          against: still waiting      $133,000  $133,000
+      F3 the toyshop         against: still waiting      $153,000  $153,000
+      H3 the pharmacy        against: still waiting       $99,000   $99,000
+      J3 the bookshop        against: still waiting       $49,750   $49,750
+      A5 the tavern          against: still waiting       $28,000   $28,000
+      B5 the butcher         against: still waiting       $73,250   $73,250
+      E5 the theater         against: still waiting      $134,500  $134,500
+      F5 the library         against: still waiting       $84,250   $84,250
+      H5 the florist         against: still waiting       $23,500   $23,500
+      I5 the barbershop      against: still waiting       $44,000   $44,000
+      J5 the laundry         against: still waiting       $99,000   $99,000
+      A6 the Lopez house     against: still waiting        $8,900    $8,900
+      B6 the Mbeki house     against: still waiting       $25,100   $25,100
+      F6 the Fischer house   against: still waiting        $1,300    $1,300
+      I6 the Kim house       against: still waiting        $2,350    $2,350
+    Poll: 0 for you, 28 against, 14 staying home.
+    """
+}
