@@ -1,5 +1,8 @@
 // Plays whole terms, and checks each poll and the council's verdict.
+import random
 import ./game { Game }
+import ./grid { all_spots }
+import ./samples { drawn_orders }
 import ./session { respond }
 
 // Each item has one season's orders, with semicolons between them. Returns all that's printed.
@@ -230,4 +233,36 @@ test "the last storm lists every damaged lot and every voter, before the council
       I6 the Kim house       against: still waiting        $2,350    $2,350
     Poll: 0 for you, 28 against, 14 staying home.
     """
+}
+
+test "a storm leaves lots out only while `report` can be asked for, and the last shows each vote" (
+  number: u32,
+) {
+  set_time_limit(120s)
+  var game = Game(number), rng = random.new(number)
+  while not game.is_over() {
+    for order in drawn_orders(edit rng) { _ = respond(edit game, order) }
+    reply = respond(edit game, "next")
+    damaged = all_spots.filter(spot => game.latest.damage_at(spot) > 0)
+    listed = damaged.filter(spot => reply.lines.any(line => {
+      line.starts_with("  {spot} ")
+        and line.contains(" cm ")
+        and line.ends_with(" ${game.latest.damage_at(spot).with_commas()}")
+    }))
+
+    in_favor = reply.lines.count(line => line.contains(" for: "))
+    against = reply.lines.count(line => line.contains(" against: "))
+    if reply.is_last {
+      // The game always puts a command's name between backticks.
+      expect reply.lines.filter(line => line.contains("`")) == []
+      expect listed == damaged
+      expect reply.lines.has(
+        "The vote was {in_favor} for you and {against} against, and you needed two thirds."
+      )
+    } else {
+      expect listed.size == min(damaged.size, 5) and in_favor + against == 0
+    }
+
+    expect polls_in(reply.lines).size == 1
+  }
 }

@@ -36,6 +36,12 @@ fn damage_line(flood: Flood, spot: Spot) -> Text {
   "  {spot} {lot.name.pad_end(20)}{depth} cm {how.pad_end(19)}{dollars(flood.damage_at(spot)).pad_start(8)}"
 }
 
+pub spec fn lists_all_damage(lines: [Text], flood: Flood) -> Bool {
+  every spot: Spot {
+    if flood.damage_at(spot) > 0 { lines.has(damage_line(flood, spot)) }
+  }
+}
+
 // Lists at most `most` of the damaged lots, worst first.
 pub fn damage_report(flood: Flood, most: Size) -> List<Text> {
   victims = flood.victims()
@@ -124,6 +130,14 @@ fn voter_line(game: Game, spot: Spot) -> Text {
     + label.pad_end(26)
     + dollars(ledger.loss()).pad_start(10)
     + dollars(ledger.yardstick).pad_start(10)
+}
+
+pub spec fn lists_all_votes(lines: [Text], game: Game) -> Bool {
+  every spot: Spot {
+    if game.is_household(spot) and vote_of(game, spot) != :stays_home {
+      lines.has(voter_line(game, spot))
+    }
+  }
 }
 
 pub fn voter_report(game: Game) -> List<Text> {

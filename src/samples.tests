@@ -1,4 +1,4 @@
-// Makes towns in which work has been done, for the tests of several modules.
+// Makes towns in which work has been done, and orders for it, for the tests of several modules.
 import random
 import ./founding { found }
 import ./grid { all_spots }
@@ -15,4 +15,10 @@ pub fn busy_town(number: u32) -> Town {
   }
 
   town
+}
+
+// One season's lines of input. Some will be refused, as a player's are.
+pub fn drawn_orders(edit rng: random.Rng) -> List<Text> {
+  verbs = "hole seal pump drain widen open repay".words().list()
+  List.filled_by(6, _ => "{verbs[rng.below(verbs.size)]} {all_spots[rng.below(all_spots.size)]}")
 }

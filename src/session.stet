@@ -5,7 +5,8 @@ import ./grid { Spot }
 import ./maps { town_map, water_maps }
 import ./reports {
   canvass_report, damage_report, dollars, hole_reading, hole_report, lot_report, pipe_report,
-  rain_account, soil_finding, voter_report, look_alike, voters_keep_the_secret,
+  rain_account, soil_finding, voter_report, lists_all_damage, lists_all_votes, look_alike,
+  voters_keep_the_secret,
 }
 import ./story
 import ./votes { Poll, canvass, vote_of }
@@ -123,6 +124,10 @@ fn show(game: Game, view: View) -> List<Text> {
 pub fn respond(edit game: Game, line: Str) -> Reply {
   require not game.is_over()
   claim result.is_last or not game.is_over()
+
+  // Nothing can be asked for once the term is over, so its last reply leaves nothing out.
+  claim if game.is_over() { lists_all_damage(result.lines, game.latest) }
+  claim if game.is_over() { lists_all_votes(result.lines, game) }
 
   // Only an order, `repay` or `next` changes anything, so looking, canvassing and mistyping are
   // free.
