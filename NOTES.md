@@ -19,6 +19,8 @@
 9. The voters tell me nothing about undug soil, except through the water.
 10. Canvassing costs nothing and changes nothing.
 11. Any poll that `canvass` gives is exactly the one that I'd see right after opening that lot.
+12. The game never sends me to a command that I can no longer give, and the last storm shows all of
+    its damage and every vote cast.
 
 ## Other rules that a player would notice
 - A term is three years, and is judged against the same town, under the same storms, with no work
@@ -32,6 +34,8 @@
   weeks.
 - A cellar is damaged from 2 cm: $1,000 plus $150 a centimeter for a home, and $2,000 plus $250 for
   a shop. A street is damaged from 10 cm, at $100 a centimeter. Damage doesn't come out of the budget.
+- A storm's news lists its five worst-hit lots, and ends with the poll. The twelfth lists every
+  damaged lot, as `report` would, and ends with all that `voters` would print.
 - The damage report names the way in that brought the most of the water that a cellar held at its
   deepest. It says "left from before" if more than that was there when the season began.
 - Surface water runs down cellar steps above 6 cm, or 30 cm if the cellar is sealed.

@@ -11,7 +11,7 @@ three years' flood damage, and win two thirds of the town's vote.
 ## Playing
 Each season you get $60,000 and a forecast. Give orders, one to a line, and type `next` for the
 storm. Water maps and a damage report follow, with whose cellars your work made drier or wetter,
-and then a poll.
+and then a poll. The last storm lists all of its damage, and every vote cast.
 
     hole J3 J5     dig test holes: gravel is the old bed, silt is beside it, clay is farther off
     seal F3        keep groundwater out of a cellar
@@ -85,6 +85,8 @@ The rules:
   a home or shop with no test hole, and your money makes no difference. The poll and the changed
   votes that it works out are exactly those that opening the lot would bring. That the reply shows
   them as they are, for each lot that you name, is only tested.
+- **The last storm.** The reply that ends the term has a line for every damaged lot, and for every
+  household that votes. What those lines say, and that the reply names no command, are only tested.
 - **The ending.** Each lot's damage is priced by the rule in NOTES.md, and your total is set against
   the same storms in a town where nothing is done. You keep the job exactly when you prevent at
   least 70%, and at least twice as many vote for you as against. The best ending takes that vote,

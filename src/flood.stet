@@ -1,5 +1,5 @@
 // Records what one storm did to one version of the town, and puts a price on it.
-import ./grid { Spot, all_spots }
+import ./grid { Spot, all_spots, is_listed }
 import ./storm { Watermarks, run_season }
 import ./town { Town, Use }
 import ./water { Basin, centimeter }
@@ -88,6 +88,9 @@ pub fn Flood.damage(self) -> Dollars { all_spots.sum(spot => @damage_at(spot)) }
 
 // The lots that were damaged, worst first.
 pub fn Flood.victims(self) -> List<Spot> {
+  claim result.size <= 70
+  claim every spot: Spot { result.has(spot) == (@damage_at(spot) > 0) } by { is_listed(spot) }
+
   all_spots.filter(spot => @damage_at(spot) > 0).sorted_by(spot => -@damage_at(spot))
 }
 

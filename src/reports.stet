@@ -44,13 +44,15 @@ pub spec fn lists_all_damage(lines: [Text], flood: Flood) -> Bool {
 
 // Lists at most `most` of the damaged lots, worst first.
 pub fn damage_report(flood: Flood, most: Size) -> List<Text> {
+  claim if most >= 70 { lists_all_damage(result, flood) }
+
   victims = flood.victims()
   if victims.is_empty() { return ["No damage. Not one cellar is wet."] }
   var lines: List<Text> = [
     "Damage: {dollars(flood.damage())} on {victims.size.with_noun("lot", "lots")}.",
   ]
 
-  for spot in victims.first_items(most) { lines.push(damage_line(flood, spot)) }
+  lines += victims.first_items(most).map(spot => damage_line(flood, spot))
   if victims.size > most {
     lines.push("  and {victims.size - most} more. `report` lists them all.")
   }

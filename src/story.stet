@@ -1,7 +1,10 @@
 // The game's set pieces: the briefing, the help, each season's news and the council's verdict.
 import ./game { Game, allowance, goal_percent }
 import ./maps { bed_map, town_map, water_maps }
-import ./reports { damage_report, dollars, pipe_report, poll_line, rain_account, side_effects }
+import ./reports {
+  damage_report, dollars, pipe_report, poll_line, rain_account, side_effects, voter_report,
+  lists_all_damage, lists_all_votes,
+}
 import ./votes { Poll }
 import ./weather { season_name, storm_in, term_seasons }
 import ./works { Job, price }
@@ -79,12 +82,21 @@ pub fn status(game: Game) -> Text {
   "[Season {game.season + 1} of {term_seasons}, {dollars(game.money)} to spend] Your orders?"
 }
 
+// The last storm is told in full, since it's then too late to ask for `report` or `voters`.
 pub fn storm_news(game: Game) -> List<Text> {
+  claim if game.is_over() { lists_all_damage(result, game.latest) }
+  claim if game.is_over() { lists_all_votes(result, game) }
+
   latest = game.latest
+  lots_shown = if game.is_over() { latest.town.lots.size } else { worst_lots_shown }
+  votes: List<Text> = if game.is_over() { voter_report(game) } else { [poll_line(Poll(game))] }
   var lines = heading("{latest.storm.millimeters} mm falls in {latest.storm.kind.label}")
-  lines += water_maps(latest) + [""] + damage_report(latest, worst_lots_shown) + pipe_report(latest)
+  lines += water_maps(latest) + [""] + damage_report(latest, lots_shown) + pipe_report(latest)
+  prove if game.is_over() { lists_all_damage(lines, latest) }
   if game.latest_without_work is some(without) { lines += [""] + side_effects(latest, without) }
-  lines + [""] + rain_account(latest.account) + ["", score(game), poll_line(Poll(game))]
+  prove if game.is_over() { lists_all_damage(lines, latest) }
+  prove if game.is_over() { lists_all_votes(votes, game) }
+  lines + [""] + rain_account(latest.account) + ["", score(game)] + votes
 }
 
 fn score(game: Game) -> Text {
