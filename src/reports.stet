@@ -63,6 +63,15 @@ pub fn damage_report(flood: Flood, most: Size) -> List<Text> {
 // Names only Main Street's narrow lengths. The side streets fill up behind those, and widening a
 // side street wouldn't help.
 pub fn pipe_report(flood: Flood) -> List<Text> {
+  // The sewer never damages a shop without a word, and never gets more than one line.
+  claim result.size <= 1
+  claim every spot: Spot {
+    lot = flood.town.at(spot)
+    if lot.use == :shop and lot.drain is none and flood.damage_at(spot) > 0 {
+      if flood.marks.main_source(spot) == :pipe { result.size == 1 }
+    }
+  }
+
   full = all_spots
     .filter(spot => spot.row == main_street_row and flood.town.at(spot).drain == :narrow)
     .filter(spot => centimeters(flood.marks.peak(:pipe, spot)) >= backed_up_pipe)

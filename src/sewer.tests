@@ -1,6 +1,11 @@
 // Reads what the game says of the sewer, as a player would.
+import random
 import ./game { Game }
+import ./grid { Spot, all_spots }
+import ./samples { drawn_orders }
 import ./session { respond }
+import ./story
+import ./town { Town }
 
 fn about_sewer(lines: [Text]) -> List<Text> { lines.filter(line => line.contains("sewer")) }
 
@@ -45,4 +50,50 @@ test "the sewer isn't mentioned if only a shop's own drain ran backward" {
   report = respond(edit game, "report").lines
   expect report.has("  H5 the bookshop         10 cm up the floor drain   $4,500")
   expect about_sewer(report) == []
+}
+
+// What should be said of the sewer in the latest storm, which fell on this town. The shops are
+// counted from the damage lines that `report` prints.
+fn expected_of_sewer(edit game: Game, town: Town) -> List<Text> {
+  bottlenecks = all_spots.filter(spot => {
+    spot.row == 3
+      and town.at(spot).drain == :narrow
+      and game.latest.marks.peak(:pipe, spot) >= 695_000
+  })
+
+  if not bottlenecks.is_empty() {
+    names = bottlenecks.map(spot => "{spot}").join(" ")
+    return ["The Main Street sewer backed up behind narrow pipe at {names}."]
+  }
+
+  shops = respond(edit game, "report").lines
+    .filter(line => line.contains("up the floor drain"))
+    .map(line => town.at(Spot.parse(line[2..4]) else panic("a damage line begins with its lot")))
+    .count(lot => lot.use == :shop and lot.drain is none)
+  match shops {
+    0 => []
+    1 => ["The Main Street sewer backed up into 1 shop."]
+    else => ["The Main Street sewer backed up into {shops} shops."]
+  }
+}
+
+test "in a drawn game, each storm's news and report own up to the shops that the sewer flooded" (
+  number: u32,
+) {
+  set_time_limit(120s)
+  var game = Game(number), rng = random.new(number)
+  var expected = expected_of_sewer(edit game, game.town)
+  expect about_sewer(story.briefing(game)) == expected
+
+  // Narrow pipe would get the line in nearly every storm, so it's widened first.
+  _ = respond(edit game, "widen D4 E4 F4 G4 H4 I4 J4")
+  for _ in 0..6 {
+    for order in drawn_orders(edit rng) { _ = respond(edit game, order) }
+    expect about_sewer(respond(edit game, "report").lines) == expected
+
+    town = copy game.town
+    news = respond(edit game, "next").lines
+    expected = expected_of_sewer(edit game, town)
+    expect about_sewer(news) == expected
+  }
 }
