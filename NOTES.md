@@ -21,6 +21,8 @@
 11. Any poll that `canvass` gives is exactly the one that I'd see right after opening that lot.
 12. The game never sends me to a command that I can no longer give, and the last storm shows all of
     its damage and every vote cast.
+13. Whenever a shop with no drain of its own is damaged "up the floor drain", that storm's report has
+    exactly one line about the sewer.
 
 ## Other rules that a player would notice
 - A term is three years, and is judged against the same town, under the same storms, with no work
@@ -41,8 +43,10 @@
 - Surface water runs down cellar steps above 6 cm, or 30 cm if the cellar is sealed.
 - Water in a sealed cellar stays until it evaporates or is pumped, unless it's above the seal.
 - Shops' floor drains run to the Main Street sewer, unless the lot has a drain of its own.
-- The sewer is reported as backed up only where a narrow length of Main Street's held 70 cm. A shop
-  can flood up its floor drain without that.
+- The sewer's line follows the damage lines, in every storm's news and in `report`. It names each
+  narrow length of Main Street's that held 70 cm. If there's none, it counts the damaged shops, listed
+  or not, whose water came "up the floor drain" and which had no drain of their own in that storm.
+  With neither, there's no line. Work done since the storm doesn't alter it.
 - Work can't be undone, and has no running cost. Opening a lot removes its building, seal and pump.
 - An opened home or shop leaves its cellar as a pit, which holds water and dries as a cellar does.
 - A drain beside an opened lot is joined to its channel, at no charge.

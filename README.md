@@ -85,6 +85,9 @@ The rules:
   a home or shop with no test hole, and your money makes no difference. The poll and the changed
   votes that it works out are exactly those that opening the lot would bring. That the reply shows
   them as they are, for each lot that you name, is only tested.
+- **The sewer.** If a shop with no drain of its own is damaged, and its water is put down to the
+  floor drain, the sewer's report has exactly one line. Working out how the water got in, what that
+  line says, and printing it with the damage are only tested.
 - **The last storm.** The reply that ends the term has a line for every damaged lot, and for every
   household that votes. What those lines say, and that the reply names no command, are only tested.
 - **The ending.** Each lot's damage is priced by the rule in NOTES.md, and your total is set against

@@ -60,8 +60,15 @@ pub fn damage_report(flood: Flood, most: Size) -> List<Text> {
   lines
 }
 
-// Names only Main Street's narrow lengths. The side streets fill up behind those, and widening a
-// side street wouldn't help.
+// A shop's floor drain runs to Main Street's sewer, unless its lot has a drain of its own.
+fn took_sewer_water(flood: Flood, spot: Spot) -> Bool {
+  lot = flood.town.at(spot)
+  lot.use == :shop and lot.drain is none and flood.marks.main_source(spot) == :pipe
+}
+
+// Names the narrow pipe that backed up, or else counts the shops that the sewer flooded. Only Main
+// Street's lengths are named. The side streets fill up behind those, and widening a side street
+// wouldn't help.
 pub fn pipe_report(flood: Flood) -> List<Text> {
   // The sewer never damages a shop without a word, and never gets more than one line.
   claim result.size <= 1
@@ -75,8 +82,13 @@ pub fn pipe_report(flood: Flood) -> List<Text> {
   full = all_spots
     .filter(spot => spot.row == main_street_row and flood.town.at(spot).drain == :narrow)
     .filter(spot => centimeters(flood.marks.peak(:pipe, spot)) >= backed_up_pipe)
-  if full.is_empty() { return [] }
-  ["The Main Street sewer backed up behind narrow pipe at {spot_list(full)}."]
+  if not full.is_empty() {
+    return ["The Main Street sewer backed up behind narrow pipe at {spot_list(full)}."]
+  }
+
+  shops = flood.victims().count(spot => took_sewer_water(flood, spot))
+  if shops == 0 { return [] }
+  ["The Main Street sewer backed up into {shops.with_noun("shop", "shops")}."]
 }
 
 pub fn rain_account(account: Account) -> List<Text> {
