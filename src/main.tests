@@ -84,10 +84,12 @@ test "a reader that goes away ends the game with 141" with scenarios {
   })
 }
 
-test "the briefing tells of the vote" with scenarios {
+test "the briefing says that the job takes both 70% and the vote" with scenarios {
   with_tool(() => {
     expect run_command("--town 6").stdout.contains("""
-      will bring the storm of the century.
+      You have three years and $60,000 a season. To keep the job, you must prevent
+      70% of the flood damage and also win a vote. The almanac says that your last
+      winter will bring the storm of the century.
 
       Then the town votes, and you need two thirds. `voters` shows who's with you.
 
