@@ -171,3 +171,20 @@ test "each ending begins at its own share" {
       .starts_with(if percent >= 70 { "The cellars are drier" } else { opening })
   }
 }
+
+test "a chief keeps the job exactly on the terms that the briefing gives for it" {
+  sentences = briefing(Game(1)).join(" ").split('.').filter(sentence => sentence.contains("job"))
+  expect not sentences.is_empty()
+
+  // A player may go by any one of these sentences, so each has to give all of the terms.
+  for terms in sentences {
+    goal = terms.words().filter_map(word => (try word.strip_suffix("%")).to_int()).first() else 0
+    for percent in -100..=100 {
+      for (is_free, won_vote) in [(false, false), (false, true), (true, false), (true, true)] {
+        words = judgment(percent, is_free, won_vote)
+        expect (words.starts_with("You keep") or words.starts_with("They name"))
+          == (percent >= goal and (won_vote or not terms.contains("vote")))
+      }
+    }
+  }
+}
