@@ -23,9 +23,9 @@ pub fn briefing(game: Game) -> List<Text> {
     Old-timers say that a stream once came out of the western hills, and wound
     its way east to the river, right through town. Nobody remembers where.
 
-    You have three years and {dollars(allowance)} a season. Prevent {goal_percent}% of the flood
-    damage, and the job is yours to keep. The almanac says that your last winter
-    will bring the storm of the century.
+    You have three years and {dollars(allowance)} a season. To keep the job, you must prevent
+    {goal_percent}% of the flood damage and also win a vote. The almanac says that your last
+    winter will bring the storm of the century.
 
     Then the town votes, and you need two thirds. `voters` shows who's with you.
     """)
