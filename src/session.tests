@@ -37,7 +37,7 @@ test "`holes` and `look` tell the true level and crest after a storm" (number: u
   expect peak >= game.water.tanks[ground].depth()
 
   crest = level_in_words(game, spot, game.water.tanks[ground].floor + peak)
-  reading = "{true_reading(game, spot)}, and rose to {crest} in the last storm."
+  reading = "{true_reading(game, spot)}. Last season's high was {crest}."
   expect say(edit game, "holes")[0] == "{spot} {game.town.at(spot).soil.name.pad_end(6)} {reading}"
   expect say(edit game, "look {spot}").has("  {reading}")
 }
@@ -50,7 +50,22 @@ test "a hole's crest is no lower than the water stood when the season began" {
   // From here on the water only falls.
   _ = say(edit game, "open I5 J5")
   _ = say(edit game, "next")
-  expect say(edit game, "holes")[0].ends_with(" 196 cm down in the last storm.")
+  expect say(edit game, "holes")[0].ends_with(" Last season's high was 196 cm down.")
+}
+
+test "a hole whose water only fell gives the season's high, and doesn't say that it rose" {
+  var game = Game(27)
+  for line in ["hole C7", "next"] { _ = say(edit game, line) }
+  expect say(edit game, "holes")[0]
+    == "C7 clay   Water stands 228 cm down. Last season's high was 202 cm down."
+
+  _ = say(edit game, "next")
+  reading = "Water stands 241 cm down. Last season's high was 228 cm down."
+  expect say(edit game, "look C7").has("  {reading}")
+
+  _ = say(edit game, "hole D7")
+  expect say(edit game, "holes")[..2]
+    == ["C7 clay   {reading}", "D7 silt   Water stands 284 cm down."]
 }
 
 // Gives an order in town 1, with a season's money, and returns what was charged.
