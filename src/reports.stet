@@ -190,22 +190,27 @@ fn below_surface(down: Int) -> Text {
   if down >= 0 { "{down} cm down" } else { "{-down} cm above ground" }
 }
 
-// Says that the words give the level that the lot's test hole reads now.
-pub spec fn tells_level(words: [u8], game: Game, spot: Spot) -> Bool {
-  down = game.read_hole(spot) else return false
-  level = if down >= 0 {
+spec fn level_words(down: Int) -> [u8] {
+  if down >= 0 {
     signed_decimal(down) + " cm down"
   } else {
     signed_decimal(-down) + " cm above ground"
   }
+}
 
-  ("Water stands " + level).is_prefix_of(words)
+// Says that the words give what the lot's test hole has measured, and nothing more. A hole can't
+// tell when its high came, or why: it may be just where the season began.
+pub spec fn tells_measures(words: [u8], game: Game, spot: Spot) -> Bool {
+  down = game.read_hole(spot) else return false
+  level = "Water stands " + level_words(down) + "."
+  high = game.read_hole_crest(spot) else return words == level
+  words == level + " Last season's high was " + level_words(high) + "."
 }
 
 // Returns none if the lot has no test hole.
 pub fn hole_reading(game: Game, spot: Spot) -> Text? {
   claim (result is not none) == game.town.at(spot).has_hole
-  claim if result is some(words) { tells_level(words, game, spot) }
+  claim if result is some(words) { tells_measures(words, game, spot) }
 
   now = "Water stands {below_surface(try game.read_hole(spot))}"
   crest = game.read_hole_crest(spot) else return "{now}."

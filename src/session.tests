@@ -1,4 +1,7 @@
+import random
+import ./grid { all_spots }
 import ./reports { side_effects }
+import ./samples { drawn_orders }
 
 type FewSeasons = Int where 0 <= it <= 2
 
@@ -66,6 +69,31 @@ test "a hole whose water only fell gives the season's high, and doesn't say that
   _ = say(edit game, "hole D7")
   expect say(edit game, "holes")[..2]
     == ["C7 clay   {reading}", "D7 silt   Water stands 284 cm down."]
+}
+
+test "in a drawn game, each hole tells its level and its season's high, risen or not" (
+  number: u32,
+) {
+  set_time_limit(120s)
+  var game = Game(number), rng = random.new(number)
+  for _ in 0..4 {
+    for spot in rng.sample(all_spots, 5) { _ = say(edit game, "hole {spot}") }
+    for order in drawn_orders(edit rng) { _ = say(edit game, order) }
+    start = copy game.water
+    _ = say(edit game, "next")
+
+    holes = say(edit game, "holes")
+    for row, spot in all_spots.filter(each => game.town.at(each).has_hole) {
+      ground = 70 + spot.index()
+      high = game.water.tanks[ground].floor + game.latest.marks.peaks[ground]
+      expect high >= start.tanks[ground].level() and high >= game.water.tanks[ground].level()
+
+      reading =
+        "{true_reading(game, spot)}. Last season's high was {level_in_words(game, spot, high)}."
+      expect holes[row] == "{spot} {game.town.at(spot).soil.name.pad_end(6)} {reading}"
+      expect say(edit game, "look {spot}").has("  {reading}")
+    }
+  }
 }
 
 // Gives an order in town 1, with a season's money, and returns what was charged.
