@@ -9,7 +9,7 @@
 1. Every liter of rain is still stored somewhere, has evaporated, or was carried out of town.
 2. Water only moves toward a lower level, unless a pump moves it.
 3. Sealing a basement never removes water from the world. Nor does any other work.
-4. A test hole tells me the true level.
+4. A test hole tells me the true level, and the true high of the last season.
 5. I pay the listed price, never more than I have, and nothing for an order that's refused.
 6. The old bed stays hidden until I dig, and in every town I can afford to reopen all of it.
 7. Every household counts exactly once in every poll, and I keep the job exactly when I prevent 70%
@@ -29,7 +29,8 @@
   done. There are no saved games.
 - A term's money covers buying the bed, but not always the test holes that find it. The job can be
   kept without the whole bed.
-- A test hole reads the groundwater at its lot, to the nearest centimeter, with no noise.
+- A test hole reads the groundwater at its lot, to the nearest centimeter, with no noise. Once it
+  has seen a storm, it also gives its crest as "Last season's high", whether or not the water rose.
 - The hills catch as much rain as the town does, and it counts in the account. They feed the old bed.
 - A season is a storm and then dry weeks. Damage and a hole's crest go by the highest water in the
   whole season, which may be what it began with. `hole` and `holes` read the level after the dry

@@ -63,7 +63,8 @@ The rules:
   of its seal, no water enters a sealed cellar, and none leaves except by drying or by a pump. No
   work changes how fast a place dries. The rate itself is only tested, and only for cellars.
 - **Test holes.** A hole reads the groundwater to within half a centimeter, and the sentence "Water
-  stands…" gives that number. Its crest is within half a centimeter of the high-water mark.
+  stands…" gives that number. If the hole saw the last storm, "Last season's high was…" gives its
+  crest, which is within half a centimeter of the high-water mark. A reading says nothing else.
 - **Orders.** An order is accepted exactly when the term isn't over, the job is allowed there and
   you can pay. It costs the listed price, and does that job on that lot alone. One that's refused
   changes nothing, and nor does looking or a mistyped line. Each lot that you name is ordered once,

@@ -159,7 +159,7 @@ pub fn Game.read_hole(self, spot: Spot) -> Int? {
   centimeters(lot.height - @water.tanks[tank_at(:ground, spot)].level())
 }
 
-// The same at the height of the latest storm, if the hole was there to record it.
+// The same at its highest in the last season, if the hole was there to record it.
 pub fn Game.read_hole_crest(self, spot: Spot) -> Int? {
   claim (result is not none) == @latest.town.at(spot).has_hole
   claim if result is some(down) {

@@ -214,7 +214,7 @@ pub fn hole_reading(game: Game, spot: Spot) -> Text? {
 
   now = "Water stands {below_surface(try game.read_hole(spot))}"
   crest = game.read_hole_crest(spot) else return "{now}."
-  "{now}, and rose to {below_surface(crest)} in the last storm."
+  "{now}. Last season's high was {below_surface(crest)}."
 }
 
 pub fn hole_report(game: Game) -> List<Text> {
