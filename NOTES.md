@@ -1,9 +1,7 @@
 # Notes
 
 ## Open questions about the spec
-- Should `canvass` answer for a home or shop that has no test hole? Its poll would show, for free,
-  whether the lot is on the old bed, which rules 6 and 9 forbid, and a guess would break rule 11. So
-  it's refused until the lot has a hole. Answering would mean giving up those two rules.
+None.
 
 ## Rules that must always hold
 1. Every liter of rain is still stored somewhere, has evaporated, or was carried out of town.
@@ -28,7 +26,7 @@
 - A term is three years, and is judged against the same town, under the same storms, with no work
   done. There are no saved games.
 - A term's money covers buying the bed, but not always the test holes that find it. The job can be
-  kept without the whole bed.
+  kept without the whole bed, or by patching alone, and freeing the stream may not keep it.
 - A test hole reads the groundwater at its lot, to the nearest centimeter, with no noise. Once it
   has seen a storm, it also gives its crest as "Last season's high", whether or not the water rose.
 - The hills catch as much rain as the town does, and it counts in the account. They feed the old bed.
@@ -49,6 +47,7 @@
   or not, whose water came "up the floor drain" and which had no drain of their own in that storm.
   With neither, there's no line. Work done since the storm doesn't alter it.
 - Work can't be undone, and has no running cost. Opening a lot removes its building, seal and pump.
+- A drain may flood the cellar that it was meant to help, and can't be taken out.
 - An opened home or shop leaves its cellar as a pit, which holds water and dries as a cellar does.
 - A drain beside an opened lot is joined to its channel, at no charge.
 - If a line names several lots, each is ordered in turn, and a refusal doesn't stop the rest. If
@@ -56,7 +55,9 @@
 - `buy` means `open`, `?` means `help`, and a lot's name alone means `look`. Case doesn't matter.
 - Each home and shop that stood at the start is a household, even once it's bought. Its loss is its
   damage in the term so far, less what's been repaid. Its yardstick is its damage in the same storms
-  with no work done. The storm before the term counts for neither.
+  with no work done.
+- The storm before the term adds none of its own damage to any total. But water that's still in a
+  cellar when the term begins does count, toward the first season's damage.
 - A household's vote, at any moment, is the first of these that fits:
   1. Bought, on the old bed: "for: freed the stream".
   2. Bought, off the bed: "against: lost to a ditch".
