@@ -235,6 +235,61 @@ test "the last storm lists every damaged lot and every voter, before the council
     """
 }
 
+test "a last storm that does no damage still lists the voters, bought or standing" {
+  output = play_term(3, [
+    "widen D4; widen I4; hole J2",
+    "open J2; hole I2",
+    "open I2; hole H2; open H2; hole G2",
+    "open G2; hole F2; open F2; hole E2; hole F3",
+    "open F3; hole E3",
+    "open E3; hole D3",
+    "open D3; hole C3; hole D4; hole D2; open D2; hole C2",
+    "open C2; hole B2; open B2; hole A2; hole B3",
+    "open B3; hole A3; hole B4",
+    "open B4; hole A4; hole B5; open B5",
+    "hole A5; open A5",
+    "",
+  ]).join("\n")
+  expect output.count("The Main Street sewer backed up into 3 shops.") == 1
+  expect output.contains("""
+    Damage so far: $179,350, against $1,481,150 with no work. 87% prevented.
+         Household           Vote                            Loss   No work
+      B1 the Moreau house    for: better off               $1,900   $13,550
+      D1 the Okafor house    for: better off               $2,350   $17,250
+      F1 the Kaplan house    for: better off               $4,000   $39,600
+      H1 the Ueda house      for: better off               $3,100   $29,750
+      J1 the Greene house    for: better off               $2,050   $18,550
+      A2 the Ito house       for: better off                   $0    $4,900
+      B2 the Dubois house    for: freed the stream
+      E2 the Kim house       for: better off               $4,300   $40,850
+      F2 the Abbott house    for: freed the stream
+      I2 the Novak house     for: freed the stream
+      J2 the Reyes house     for: freed the stream
+      A3 the tavern          for: better off                   $0    $9,500
+      B3 the bakery          for: freed the stream
+      D3 the bookshop        for: freed the stream
+      E3 the pharmacy        for: freed the stream
+      F3 the florist         for: freed the stream
+      H3 the diner           for: better off               $3,000   $91,250
+      I3 the laundry         for: better off               $7,750   $80,750
+      J3 the toyshop         for: better off               $3,000   $24,750
+      A5 the cinema          for: freed the stream
+      B5 the hotel           for: freed the stream
+      D5 the butcher         for: better off                   $0   $71,000
+      E5 the theater         for: better off                   $0   $28,000
+      F5 the tailor          for: better off               $9,500  $103,250
+      H5 the barbershop      for: better off               $3,250  $152,000
+      I5 the grocery         for: better off               $2,750   $39,750
+      A6 the Walsh house     for: better off               $4,100   $21,500
+      B6 the Chen house      for: better off               $3,650   $16,950
+      H6 the Doyle house     against: still waiting        $1,450    $1,600
+      I6 the Tran house      against: still waiting        $1,300    $1,450
+    Poll: 28 for you, 2 against, 11 staying home.
+
+    --- The council meets
+    """)
+}
+
 test "a storm leaves lots out only while `report` can be asked for, and the last shows each vote" (
   number: u32,
 ) {
