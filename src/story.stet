@@ -92,7 +92,6 @@ pub fn storm_news(game: Game) -> List<Text> {
   votes: List<Text> = if game.is_over() { voter_report(game) } else { [poll_line(Poll(game))] }
   var lines = heading("{latest.storm.millimeters} mm falls in {latest.storm.kind.label}")
   lines += water_maps(latest) + [""] + damage_report(latest, lots_shown) + pipe_report(latest)
-  prove if game.is_over() { lists_all_damage(lines, latest) }
   if game.latest_without_work is some(without) { lines += [""] + side_effects(latest, without) }
   prove if game.is_over() { lists_all_damage(lines, latest) }
   prove if game.is_over() { lists_all_votes(votes, game) }
