@@ -1,10 +1,10 @@
 // Records what one storm did to one version of the town, and puts a price on it.
 import ./grid { Spot, all_spots, is_listed }
+import ./money { Dollars }
 import ./storm { Watermarks, run_season }
 import ./town { Town, Use }
 import ./water { Basin, centimeter }
 import ./weather { Storm }
-import ./works { Dollars }
 
 // A cellar with less than this is only damp, and a street with less is still open.
 const wet_cellar = 2

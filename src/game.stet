@@ -4,13 +4,13 @@ import ./flood { Flood, centimeters }
 import ./founding { found }
 import ./grid { Spot, all_spots, is_listed, is_listed_once, spot_count }
 import ./ledger { Ledger }
+import ./money { Dollars }
 import ./plumbing { new_basin, tank_at }
+import ./refusals { Refusal }
 import ./town { Lot, Town }
 import ./water { Basin }
 import ./weather { Season, Storm, storm_before_term, storm_in, term_seasons }
-import ./works {
-  Dollars, Job, Refusal, after_job, carry_out, is_allowed, listed_price, obstacle, price,
-}
+import ./works { Job, after_job, carry_out, is_allowed, listed_price, obstacle, price }
 
 pub const allowance = 60_000
 pub const goal_percent = 70
@@ -95,7 +95,7 @@ pub fn Game.order(edit self, job: Job, spot: Spot) {
   claim identical(self, Game { ..old self, town: @town, money: @money })
 
   if @is_over() { fail Refusal.term_over }
-  if obstacle(@town, job, spot) is some(reason) { fail reason }
+  if obstacle(@town, job, spot) is some(reason) { fail Refusal.blocked(reason) }
   cost = price(job, @town.at(spot).use)
   if cost > @money { fail Refusal.too_dear(cost) }
   @money -= cost

@@ -1,5 +1,5 @@
 // Keeps the account of what the term's storms have cost one lot, and what it's been repaid.
-import ./works { Dollars }
+import ./money { Dollars }
 
 pub type Ledger {
   pub readonly damage: Dollars = 0,

@@ -2,6 +2,7 @@
 import ./flood { Account, Flood, centimeters }
 import ./game { Game }
 import ./grid { Spot, all_spots }
+import ./money { dollars }
 import ./plumbing { Layer }
 import ./town { Lot, Soil, Town, main_street_row }
 import ./votes { Poll, canvass, vote_of }
@@ -9,8 +10,6 @@ import ./works { Job, obstacle, price }
 
 const backed_up_pipe = 70  // centimeters of water, which is enough to reach the lowest cellars
 const noticeable = 2       // centimeters
-
-pub fn dollars(amount: Int) -> Text { "${amount.with_commas()}" }
 
 fn spot_list(spots: [Spot]) -> Text { spots.map(spot => "{spot}").join(" ") }
 

@@ -1,41 +1,20 @@
 // Answers each line of input with lines of output.
-import ./commands { Command, View, parse }
+import ./commands { View, parse }
 import ./game { Game }
 import ./grid { Spot }
 import ./maps { town_map, water_maps }
+import ./money { dollars }
+import ./refusals { refusal_line }
 import ./reports {
-  canvass_report, damage_report, dollars, hole_reading, hole_report, lot_report, pipe_report,
-  rain_account, soil_finding, voter_report, lists_all_damage, lists_all_votes, look_alike,
+  canvass_report, damage_report, hole_reading, hole_report, lists_all_damage, lists_all_votes,
+  look_alike, lot_report, pipe_report, rain_account, soil_finding, voter_report,
   voters_keep_the_secret,
 }
 import ./story
 import ./votes { Poll, canvass, vote_of }
-import ./works { Job, Refusal }
+import ./works { Job }
 
 pub data Reply { lines: List<Text>, is_last: Bool = false }
-
-table already_done(job: Job) -> Str {
-  :hole  => "There's already a test hole here."
-  :seal  => "It's already sealed."
-  :pump  => "It already has a pump."
-  :drain => "There's already a drain here."
-  :widen => "This drain is already wide."
-  :open  => "It's already open."
-}
-
-fn refusal_text(game: Game, refusal: Refusal) -> Text {
-  match refusal {
-    :already_done(job) => already_done(job)
-    :no_cellar => "There's no cellar here."
-    :no_outlet => "A drain needs another drain, a channel or the river beside it."
-    :no_drain => "There's no drain here to widen."
-    :in_channel => "A channel needs no drain."
-    :no_loss => "Nobody here is out of pocket."
-    :soil_unknown => "The poll depends on the soil here. Dig a test hole first."
-    :too_dear(price) => "That costs {dollars(price)}, and you have {dollars(game.money)}."
-    :term_over => "Your term is over."
-  }
-}
 
 fn work_done(game: Game, job: Job, spot: Spot) -> Text {
   // A new hole's soil and reading are printed as they are.
@@ -69,7 +48,7 @@ fn give_orders(edit game: Game, job: Job, spots: [Spot]) -> List<Text> {
   ran_free = game.stream_runs_free()
   for spot in spots {
     game.order(job, spot) catch refusal {
-      lines.push("{spot}: {refusal_text(game, refusal)}")
+      lines.push(refusal_line(spot, refusal, game.money))
       continue
     }
 
@@ -91,7 +70,7 @@ fn repay_each(edit game: Game, spots: [Spot]) -> List<Text> {
   var lines = List<Text>()
   for spot in spots {
     amount = game.repay(spot) catch refusal {
-      lines.push("{spot}: {refusal_text(game, refusal)}")
+      lines.push(refusal_line(spot, refusal, game.money))
       continue
     }
 
@@ -102,7 +81,7 @@ fn repay_each(edit game: Game, spots: [Spot]) -> List<Text> {
 }
 
 fn canvass_reply(game: Game, spot: Spot) -> List<Text> {
-  canvass_report(game, spot) catch refusal { ["{spot}: {refusal_text(game, refusal)}"] }
+  canvass_report(game, spot) catch refusal { [refusal_line(spot, refusal, game.money)] }
 }
 
 fn show(game: Game, view: View) -> List<Text> {

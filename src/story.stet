@@ -1,9 +1,10 @@
 // The game's set pieces: the briefing, the help, each season's news and the council's verdict.
 import ./game { Game, allowance, goal_percent }
 import ./maps { bed_map, town_map, water_maps }
+import ./money { dollars }
 import ./reports {
-  damage_report, dollars, pipe_report, poll_line, rain_account, side_effects, voter_report,
-  lists_all_damage, lists_all_votes,
+  damage_report, lists_all_damage, lists_all_votes, pipe_report, poll_line, rain_account,
+  side_effects, voter_report,
 }
 import ./votes { Poll }
 import ./weather { season_name, storm_in, term_seasons }

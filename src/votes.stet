@@ -1,7 +1,8 @@
 // Decides how each household would vote, now or with one more lot opened, and counts the poll.
 import ./game { Game }
 import ./grid { Spot }
-import ./works { Refusal, obstacle }
+import ./refusals { Refusal }
+import ./works { obstacle }
 
 pub type Side = in_favor | against | absent
 
@@ -106,7 +107,7 @@ pub fn canvass(game: Game, spot: Spot) -> Canvass {
   spec lot = game.town.at(spot)
   claim succeeds == (lot.use != :channel and (lot.has_hole or not game.is_household(spot)))
 
-  if obstacle(game.town, :open, spot) is some(reason) { fail reason }
+  if obstacle(game.town, :open, spot) is some(reason) { fail Refusal.blocked(reason) }
 
   // A bought household votes by the soil under it, so its poll would be a free test hole.
   if game.is_household(spot) and game.town.at(spot).known_soil() is none {

@@ -1,6 +1,6 @@
 import random
 import ./grid { all_spots }
-import ./reports { dollars }
+import ./money { dollars }
 import ./session { respond }
 
 fn lot_named(name: Str) -> Spot { Spot.parse(name) else panic("it's on the map") }
@@ -99,7 +99,7 @@ test "a lot that's open can't be canvassed, whatever stood on it" {
   var game = Game(6)
   spot = lot_named(each("E2", "D7", "J3", "C4"))
   game.order(:open, spot)
-  expect canvass(game, spot) fails :already_done(:open)
+  expect canvass(game, spot) fails :blocked(:already_done(:open))
 }
 
 fn wins_with(in_favor: Size, against: Size) -> Bool {

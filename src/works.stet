@@ -1,10 +1,9 @@
 // The jobs that the player can order: what each costs, where it's allowed and what it changes.
 import ./grid { Spot }
+import ./money { Dollars }
 import ./town { Lot, Town, Use }
 
 pub type Job = hole | seal | pump | drain | widen | open
-
-pub type Dollars = Int where it >= 0
 
 // A price depends only on what's in plain sight, so it can't give the bed away.
 pub table price(job: Job, use: Use) -> Dollars {
@@ -35,16 +34,8 @@ claim every job: Job {
   every use: Use { price(job, use) == listed_price(job, use) }
 }
 
-pub type Refusal =
-  | already_done(Job)
-  | no_cellar
-  | no_outlet
-  | no_drain
-  | in_channel
-  | no_loss
-  | soil_unknown
-  | too_dear(price: Dollars)
-  | term_over
+// What stops a job on a lot, at any price.
+pub type Obstacle = already_done(Job) | no_cellar | no_outlet | no_drain | in_channel
 
 fn is_done(job: Job, lot: Lot) -> Bool {
   match job {
@@ -80,8 +71,8 @@ pub spec fn is_allowed(town: Town, job: Job, spot: Spot) -> Bool {
   }
 }
 
-// Says why a job can't be done on a lot at any price, or returns none if it can.
-pub fn obstacle(town: Town, job: Job, spot: Spot) -> Refusal? {
+// Returns none if the job can be done on this lot.
+pub fn obstacle(town: Town, job: Job, spot: Spot) -> Obstacle? {
   claim (result is none) == is_allowed(town, job, spot)
 
   lot = town.at(spot)
