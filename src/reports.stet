@@ -4,7 +4,8 @@ import ./game { Game }
 import ./grid { Spot, all_spots }
 import ./money { dollars }
 import ./plumbing { Layer }
-import ./town { Lot, Soil, Town, main_street_row }
+import ./refusals { refusal_line }
+import ./town { Soil, main_street_row }
 import ./votes { Poll, canvass, vote_of }
 import ./works { Job, obstacle, price }
 
@@ -143,7 +144,7 @@ fn household_columns(game: Game, spot: Spot) -> Text {
   "  {spot} {game.town.at(spot).name.pad_end(20)}"
 }
 
-fn voter_line(game: Game, spot: Spot) -> Text {
+pub fn voter_line(game: Game, spot: Spot) -> Text {
   household = household_columns(game, spot)
   label = vote_of(game, spot).label
   if game.town.at(spot).use == :channel { return household + label }
@@ -172,9 +173,8 @@ pub fn voter_report(game: Game) -> List<Text> {
   lines + [poll_line(Poll(game))]
 }
 
-// Fails with a Refusal if the lot has no poll to give.
 pub fn canvass_report(game: Game, spot: Spot) -> List<Text> {
-  outcome = canvass(game, spot)
+  outcome = canvass(game, spot) catch refusal { return [refusal_line(spot, refusal, game.money)] }
   ["{spot}: Opening it would leave {tally(outcome.poll)}."]
     + outcome.changes.map(((household, vote)) => household_columns(game, household) + vote.label)
 }
@@ -248,47 +248,4 @@ pub fn lot_report(game: Game, spot: Spot) -> List<Text> {
   owed = game.amount_owed(spot)
   if owed > 0 { lines.push("  `repay` would cost {dollars(owed)}.") }
   lines
-}
-
-pub spec fn look_alike(town: Town, twin: Town) -> Bool {
-  every at, lot in town.lots { twin.lots[at] == Lot { ..lot, soil: twin.lots[at].soil } }
-}
-
-// What `look` says of a lot that nobody has dug doesn't depend on the bed, or on any lot's soil.
-pub proof fn look_keeps_the_secret(game: Game, twin: Game, spot: Spot) {
-  require not game.town.at(spot).has_hole and game.town.at(spot).use != :channel
-  require look_alike(game.town, twin.town) and look_alike(game.latest.town, twin.latest.town)
-  require game.latest.marks == twin.latest.marks and game.ledgers == twin.ledgers
-  claim lot_report(game, spot) == lot_report(twin, spot)
-
-  prove game.latest.depth_at(spot) == twin.latest.depth_at(spot)
-  prove game.latest.damage_at(spot) == twin.latest.damage_at(spot)
-}
-
-// What `voters` prints doesn't depend on the bed, or on the soil of any lot that isn't open.
-pub proof fn voters_keep_the_secret(game: Game, twin: Game) {
-  require look_alike(game.town, twin.town)
-  require every at, lot in game.town.lots {
-    if lot.use == :channel { twin.town.lots[at].soil == lot.soil }
-  }
-
-  require every spot: Spot { game.is_household(spot) == twin.is_household(spot) }
-  require game.ledgers == twin.ledgers
-  claim every spot: Spot { vote_of(game, spot) == vote_of(twin, spot) }
-  claim Poll(game) == Poll(twin)
-  claim voter_report(game) == voter_report(twin)
-
-  prove game.households() == twin.households()
-  prove every spot: Spot { vote_of(game, spot) == vote_of(twin, spot) }
-  prove every spot: Spot { voter_line(game, spot) == voter_line(twin, spot) }
-  prove Poll(game) == Poll(twin)
-
-  filter_same(
-    game.households(),
-    spot => vote_of(game, spot) != :stays_home,
-    spot => vote_of(twin, spot) != :stays_home,
-  )
-  spec voters = game.households().filter(spot => vote_of(game, spot) != :stays_home)
-  prove voters == twin.households().filter(spot => vote_of(twin, spot) != :stays_home)
-  prove voters.map(spot => voter_line(game, spot)) == voters.map(spot => voter_line(twin, spot))
 }

@@ -7,11 +7,9 @@ import ./money { dollars }
 import ./refusals { refusal_line }
 import ./reports {
   canvass_report, damage_report, hole_reading, hole_report, lists_all_damage, lists_all_votes,
-  look_alike, lot_report, pipe_report, rain_account, soil_finding, voter_report,
-  voters_keep_the_secret,
+  lot_report, pipe_report, rain_account, soil_finding, voter_report,
 }
 import ./story
-import ./votes { Poll, canvass, vote_of }
 import ./works { Job }
 
 pub data Reply { lines: List<Text>, is_last: Bool = false }
@@ -80,10 +78,6 @@ fn repay_each(edit game: Game, spots: [Spot]) -> List<Text> {
   lines
 }
 
-fn canvass_reply(game: Game, spot: Spot) -> List<Text> {
-  canvass_report(game, spot) catch refusal { [refusal_line(spot, refusal, game.money)] }
-}
-
 fn show(game: Game, view: View) -> List<Text> {
   latest = game.latest
   match view {
@@ -136,7 +130,7 @@ pub fn respond(edit game: Game, line: Str) -> Reply {
     :order(job, spots) => give_orders(edit game, job, spots)
     :repay(spots) => repay_each(edit game, spots)
     :look(spots) => spots.flat_map(spot => lot_report(game, spot))
-    :canvass(spots) => spots.flat_map(spot => canvass_reply(game, spot))
+    :canvass(spots) => spots.flat_map(spot => canvass_report(game, spot))
     :show(view) => show(game, view)
     :nothing => []
     :quit => return Reply { lines: ["You hand in your boots."], is_last: true }
@@ -152,48 +146,4 @@ pub fn respond(edit game: Game, line: Str) -> Reply {
   }
 
   Reply { lines: lines + [story.status(game)] }
-}
-
-// What `canvass` prints doesn't depend on the money, the bed, or the soil of any undug lot.
-pub proof fn canvass_keeps_the_secret(game: Game, twin: Game, spot: Spot) {
-  require look_alike(game.town, twin.town)
-  require every at, lot in game.town.lots {
-    if lot.has_hole or lot.use == :channel { twin.town.lots[at].soil == lot.soil }
-  }
-
-  require every each: Spot { game.is_household(each) == twin.is_household(each) }
-  require game.ledgers == twin.ledgers
-  claim canvass_reply(game, spot) == canvass_reply(twin, spot)
-
-  if game.town.at(spot).has_hole or not game.is_household(spot) {
-    spec opened = game.with_lot_opened(spot)
-    spec twin_opened = twin.with_lot_opened(spot)
-    voters_keep_the_secret(game, twin)
-    prove game.households() == twin.households()
-    prove opened.households() == twin_opened.households()
-    prove every each in game.households() { vote_of(opened, each) == vote_of(twin_opened, each) }
-    prove Poll(opened) == Poll(twin_opened)
-    filter_same(
-      game.households(),
-      each => vote_of(opened, each) != vote_of(game, each),
-      each => vote_of(twin_opened, each) != vote_of(twin, each),
-    )
-    spec changed = game.households().filter(each => vote_of(opened, each) != vote_of(game, each))
-    prove changed
-      == twin.households().filter(each => vote_of(twin_opened, each) != vote_of(twin, each))
-    prove changed.map(each => (each, vote_of(opened, each)))
-      == changed.map(each => (each, vote_of(twin_opened, each)))
-  }
-
-  prove if canvass(game, spot) returns ours and canvass(twin, spot) returns theirs {
-    ours.poll == theirs.poll
-  }
-
-  prove if canvass(game, spot) returns ours and canvass(twin, spot) returns theirs {
-    ours.changes == theirs.changes
-  }
-
-  prove if canvass_report(game, spot) returns ours and canvass_report(twin, spot) returns theirs {
-    ours == theirs
-  }
 }

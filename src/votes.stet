@@ -101,6 +101,11 @@ pub data Canvass {
   changes: List<(Spot, Vote)>,  // each household whose vote would change, with its new one
 }
 
+pub fn changed_votes(before: Game, after: Game) -> List<(Spot, Vote)> {
+  changed = before.households().filter(each => vote_of(after, each) != vote_of(before, each))
+  changed.map(each => (each, vote_of(after, each)))
+}
+
 // How the town would vote if this lot were opened now, whatever that costs.
 pub fn canvass(game: Game, spot: Spot) -> Canvass {
   // Money makes no difference. Only an open lot, or a household with no test hole, is refused.
@@ -115,8 +120,7 @@ pub fn canvass(game: Game, spot: Spot) -> Canvass {
   }
 
   opened = game.with_lot_opened(spot)
-  changed = game.households().filter(each => vote_of(opened, each) != vote_of(game, each))
-  Canvass { poll: Poll(opened), changes: changed.map(each => (each, vote_of(opened, each))) }
+  Canvass { poll: Poll(opened), changes: changed_votes(game, opened) }
 }
 
 // A canvass gives just the poll and the changed votes that a real order to open the lot brings.
