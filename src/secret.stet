@@ -8,8 +8,9 @@
 // in game.tests, which alone can swap the bed under a game.
 import ./game { Game }
 import ./grid { Spot }
-import ./reports { canvass_report, lot_report, voter_line, voter_report }
+import ./lot_reports { lot_report }
 import ./town { Lot, Town }
+import ./vote_reports { canvass_report, voter_line, voter_report }
 import ./votes { Poll, canvass, changed_votes, vote_of }
 
 // The towns may differ in their beds and in any lot's soil, but in nothing else.

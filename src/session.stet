@@ -2,14 +2,13 @@
 import ./commands { View, parse }
 import ./game { Game }
 import ./grid { Spot }
+import ./lot_reports { hole_reading, hole_report, lot_report, soil_finding }
 import ./maps { town_map, water_maps }
 import ./money { dollars }
 import ./refusals { refusal_line }
-import ./reports {
-  canvass_report, damage_report, hole_reading, hole_report, lists_all_damage, lists_all_votes,
-  lot_report, pipe_report, rain_account, soil_finding, voter_report,
-}
+import ./storm_reports { damage_report, lists_all_damage, pipe_report, rain_account }
 import ./story
+import ./vote_reports { canvass_report, lists_all_votes, voter_report }
 import ./works { Job }
 
 pub data Reply { lines: List<Text>, is_last: Bool = false }

@@ -1,6 +1,6 @@
 import random
 import ./grid { all_spots }
-import ./reports { side_effects }
+import ./storm_reports { side_effects }
 import ./samples { drawn_orders }
 
 type FewSeasons = Int where 0 <= it <= 2

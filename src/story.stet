@@ -2,10 +2,8 @@
 import ./game { Game, allowance, goal_percent }
 import ./maps { bed_map, town_map, water_maps }
 import ./money { dollars }
-import ./reports {
-  damage_report, lists_all_damage, lists_all_votes, pipe_report, poll_line, rain_account,
-  side_effects, voter_report,
-}
+import ./storm_reports { damage_report, lists_all_damage, pipe_report, rain_account, side_effects }
+import ./vote_reports { lists_all_votes, poll_line, voter_report }
 import ./votes { Poll }
 import ./weather { season_name, storm_in, term_seasons }
 import ./works { Job, price }

@@ -1,3 +1,5 @@
+import ./game { Game }
+import ./lot_reports { hole_report }
 import ./plumbing { tank_at, tank_count }
 import ./storm { Watermarks }
 
@@ -137,11 +139,6 @@ test "a printed reading is within half a centimeter of the groundwater" (number:
     <= 5000
 }
 
-test below_surface {
-  0  => "0 cm down"
-  -4 => "4 cm above ground"
-}
-
 test "a seal's report names who was spared, and who got the water" {
   var game = Game(1)
   game.order(:seal, Spot { column: 5, row: 2 })
@@ -150,12 +147,6 @@ test "a seal's report names who was spared, and who got the water" {
   lines = side_effects(game.latest, without)
   expect lines[1].starts_with("  F3 ") and lines[1].contains(" 0 cm instead of ")
   expect lines.any(line => line.ends_with("WETTER"))
-}
-
-test "looking at a lot doesn't give away its soil" (number: u32, spot: Spot) {
-  text = lot_report(Game(number), spot).join("\n")
-  expect text.contains("Nobody has dug here.")
-  expect not Soil.all.any(soil => text.contains(soil.name))
 }
 
 test "the sewer's report names its bottlenecks, until they're widened" {
