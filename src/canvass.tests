@@ -2,22 +2,10 @@
 import random
 import ./game { Game }
 import ./grid { Spot, all_spots }
-import ./session { respond }
-
-// Returns the reply to a line, without the status line that ends it.
-fn say(edit game: Game, line: Str) -> Text {
-  lines = respond(edit game, line).lines
-  lines[..lines.size - 1].join("\n")
-}
-
-fn town_6_after(input: [Str]) -> Game {
-  var game = Game(6)
-  for line in input { _ = say(edit game, line) }
-  game
-}
+import ./player { game_after, say }
 
 test "a canvass shows who would turn against a ditch, and who would free the stream" {
-  var game = town_6_after(["hole E2 D7"])
+  var game = game_after(6, ["hole E2 D7"])
   expect say(edit game, "canvass E2") == """
     E2: Opening it would leave 0 for you, 5 against, 32 staying home.
       E1 the Dubois house    against: fears being next
@@ -36,7 +24,7 @@ test "a canvass shows who would turn against a ditch, and who would free the str
 }
 
 test "a canvass gives the poll that follows the opening" {
-  var game = town_6_after(["next", "hole E6"])
+  var game = game_after(6, ["next", "hole E6"])
   expect say(edit game, "canvass E6") == """
     E6: Opening it would leave 0 for you, 16 against, 21 staying home.
       E6 the Young house     against: lost to a ditch
@@ -49,7 +37,7 @@ test "a canvass gives the poll that follows the opening" {
 }
 
 test "a yard or a street changes no vote, and an open or mistyped lot has no poll" {
-  var game = town_6_after(["open J3", "next"])
+  var game = game_after(6, ["open J3", "next"])
   expect say(edit game, "canvass B1 C4 J3") == """
     B1: Opening it would leave 6 for you, 10 against, 21 staying home.
     C4: Opening it would leave 6 for you, 10 against, 21 staying home.
@@ -61,7 +49,7 @@ test "a yard or a street changes no vote, and an open or mistyped lot has no pol
 }
 
 test "each lot is canvassed on its own, even with no money to buy it" {
-  var game = town_6_after(["hole E6 F6 D5", "seal F3 E3 D3"])
+  var game = game_after(6, ["hole E6 F6 D5", "seal F3 E3 D3"])
   expect say(edit game, "canvass E6 F6 E6") == """
     E6: Opening it would leave 0 for you, 3 against, 34 staying home.
       E6 the Young house     against: lost to a ditch
@@ -87,7 +75,7 @@ test "each lot is canvassed on its own, even with no money to buy it" {
 }
 
 test "a canvass leaves out those who already fear a ditch, or have been bought" {
-  var game = town_6_after(["next", "hole F6 E7 D7 F7", "open E6"])
+  var game = game_after(6, ["next", "hole F6 E7 D7 F7", "open E6"])
   expect say(edit game, "canvass F6 E7 D7 E6") == """
     F6: Opening it would leave 0 for you, 16 against, 21 staying home.
       F6 the Farouk house    against: lost to a ditch
@@ -112,7 +100,7 @@ test "a canvass leaves out those who already fear a ditch, or have been bought" 
 }
 
 test "a canvass goes by the repayments and the storms so far" {
-  var game = town_6_after(["next", "hole H3"])
+  var game = game_after(6, ["next", "hole H3"])
   expect say(edit game, "canvass H3") == """
     H3: Opening it would leave 0 for you, 16 against, 21 staying home.
       H2 the Nakamura house  against: fears being next

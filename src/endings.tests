@@ -2,33 +2,39 @@
 import random
 import ./game { Game }
 import ./grid { all_spots }
+import ./player { say }
 import ./samples { drawn_orders }
-import ./session { respond }
 
-// Each item has one season's orders, with semicolons between them. Returns all that's printed.
-fn play_term(number: u32, seasons: [Str]) -> List<Text> {
-  var game = Game(number), lines = List<Text>()
+// Each item has one season's orders, with semicolons between them. Returns all the replies.
+fn play_term(number: u32, seasons: [Str]) -> Text {
+  var game = Game(number), replies = List<Text>()
   for orders in seasons {
-    for order in orders.split(';') { lines += respond(edit game, order).lines }
-    lines += respond(edit game, "next").lines
+    for order in orders.split(';') { replies.push(say(edit game, order)) }
+    replies.push(say(edit game, "next"))
   }
 
-  lines
+  replies.join("\n")
 }
 
 // Gives each poll as for, against and staying home.
-fn polls_in(lines: [Text]) -> List<(Int, Int, Int)> {
-  lines.filter(line => line.starts_with("Poll: ")).map(line => {
+fn polls_in(output: Str) -> List<(Int, Int, Int)> {
+  output.lines().filter(line => line.starts_with("Poll: ")).map(line => {
     [in_favor, against, absent] =
       line.words().filter_map(word => word.to_int()) else panic("a poll has three numbers")
     (in_favor, against, absent)
   })
 }
 
-fn ending_of(lines: [Text]) -> Text { lines.last_items(6)[..4].join("\n") }
+// The council's findings stand between the map of the bed and the line that closes the game.
+fn ending_of(output: Str) -> Text {
+  (_, some(rest)) = output.cut_text("*** still buried\n\n") else panic("the map has a legend")
+  (findings, some(last)) = rest.cut_text("\n\n") else panic("a blank line follows the findings")
+  expect last.starts_with("To try this town again") and not last.contains("\n")
+  findings
+}
 
 test "a chief who's one vote short is voted out" {
-  lines = play_term(25, [
+  output = play_term(25, [
     "widen E4; widen I4",
     "open B5",
     "open J1; open J5",
@@ -42,7 +48,7 @@ test "a chief who's one vote short is voted out" {
     "open F6; open G4; open I4",
     "",
   ])
-  expect polls_in(lines) == [
+  expect polls_in(output) == [
     (6, 17, 17),
     (6, 17, 17),
     (6, 18, 16),
@@ -56,7 +62,7 @@ test "a chief who's one vote short is voted out" {
     (18, 11, 11),
     (21, 11, 8),
   ]
-  expect ending_of(lines) == """
+  expect ending_of(output) == """
     You reopened 6 of the stream's 16 lots.
     You prevented 80% of the damage, and the goal was 70%.
     The vote was 21 for you and 11 against, and you needed two thirds.
@@ -65,7 +71,7 @@ test "a chief who's one vote short is voted out" {
 }
 
 test "exactly two thirds keeps the job, without the whole bed" {
-  lines = play_term(96, [
+  output = play_term(96, [
     "widen H4; widen I4",
     "open J3",
     "open F5; open D2",
@@ -79,7 +85,7 @@ test "exactly two thirds keeps the job, without the whole bed" {
     "",
     "open B6; open F2; open I4",
   ])
-  expect polls_in(lines) == [
+  expect polls_in(output) == [
     (3, 20, 19),
     (6, 17, 19),
     (9, 14, 19),
@@ -93,7 +99,7 @@ test "exactly two thirds keeps the job, without the whole bed" {
     (19, 6, 17),
     (22, 11, 9),
   ]
-  expect ending_of(lines) == """
+  expect ending_of(output) == """
     You reopened 8 of the stream's 16 lots.
     You prevented 83% of the damage, and the goal was 70%.
     The vote was 22 for you and 11 against, and you needed two thirds.
@@ -102,7 +108,7 @@ test "exactly two thirds keeps the job, without the whole bed" {
 }
 
 test "following the gravel wins every vote, and the best ending" {
-  lines = play_term(20, [
+  output = play_term(20, [
     "widen G4; widen J4; hole J2; hole J6; hole J3",
     "open J3; hole I3",
     "open I3; hole H3; open H3; hole G3; hole H4; hole H2",
@@ -116,7 +122,7 @@ test "following the gravel wins every vote, and the best ending" {
     "open B5; hole A5; hole B6",
     "open B6; hole A6; open A6",
   ])
-  expect polls_in(lines) == [
+  expect polls_in(output) == [
     (7, 12, 21),
     (9, 10, 21),
     (15, 4, 21),
@@ -130,7 +136,7 @@ test "following the gravel wins every vote, and the best ending" {
     (24, 2, 14),
     (31, 0, 9),
   ]
-  expect ending_of(lines) == """
+  expect ending_of(output) == """
     You reopened 17 of the stream's 17 lots.
     You prevented 93% of the damage, and the goal was 70%.
     The vote was 31 for you and 0 against, and you needed two thirds.
@@ -139,8 +145,8 @@ test "following the gravel wins every vote, and the best ending" {
 }
 
 test "the vote is printed below the goal too, and leaves the judgment as it was" {
-  lines = play_term(6, [""; 12])
-  expect polls_in(lines) == [
+  output = play_term(6, [""; 12])
+  expect polls_in(output) == [
     (0, 16, 21),
     (0, 22, 15),
     (0, 22, 15),
@@ -154,7 +160,7 @@ test "the vote is printed below the goal too, and leaves the judgment as it was"
     (0, 24, 13),
     (0, 28, 9),
   ]
-  expect ending_of(lines) == """
+  expect ending_of(output) == """
     You reopened 0 of the stream's 16 lots.
     You prevented 0% of the damage, and the goal was 70%.
     The vote was 0 for you and 28 against, and you needed two thirds.
@@ -163,7 +169,7 @@ test "the vote is printed below the goal too, and leaves the judgment as it was"
 }
 
 test "the last storm lists every damaged lot and every voter, before the council meets" {
-  output = play_term(1, [""; 12]).join("\n")
+  output = play_term(1, [""; 12])
   (_, some(last_storm)) =
     output.cut_text("mm falls in the hundred-year") else panic("it ends the term")
   (_, some(news)) = last_storm.cut_text("\n\n") else panic("a blank line follows the maps")
@@ -249,7 +255,7 @@ test "a last storm that does no damage still lists the voters, bought or standin
     "open B4; hole A4; hole B5; open B5",
     "hole A5; open A5",
     "",
-  ]).join("\n")
+  ])
   expect output.count("The Main Street sewer backed up into 3 shops.") == 1
   expect output.contains("""
     Damage so far: $179,350, against $1,481,150 with no work. 87% prevented.
@@ -296,28 +302,29 @@ test "a storm leaves lots out only while `report` can be asked for, and the last
   set_time_limit(120s)
   var game = Game(number), rng = random.new(number)
   while not game.is_over() {
-    for order in drawn_orders(edit rng) { _ = respond(edit game, order) }
-    reply = respond(edit game, "next")
+    for order in drawn_orders(edit rng) { _ = say(edit game, order) }
+    reply = say(edit game, "next")
+    lines = reply.lines()
     damaged = all_spots.filter(spot => game.latest.damage_at(spot) > 0)
-    listed = damaged.filter(spot => reply.lines.any(line => {
+    listed = damaged.filter(spot => lines.any(line => {
       line.starts_with("  {spot} ")
         and line.contains(" cm ")
         and line.ends_with(" ${game.latest.damage_at(spot).with_commas()}")
     }))
 
-    in_favor = reply.lines.count(line => line.contains(" for: "))
-    against = reply.lines.count(line => line.contains(" against: "))
-    if reply.is_last {
+    in_favor = lines.count(line => line.contains(" for: "))
+    against = lines.count(line => line.contains(" against: "))
+    if game.is_over() {
       // The game always puts a command's name between backticks.
-      expect reply.lines.filter(line => line.contains("`")) == []
+      expect lines.filter(line => line.contains("`")) == []
       expect listed == damaged
-      expect reply.lines.has(
+      expect lines.has(
         "The vote was {in_favor} for you and {against} against, and you needed two thirds."
       )
     } else {
       expect listed.size == min(damaged.size, 5) and in_favor + against == 0
     }
 
-    expect polls_in(reply.lines).size == 1
+    expect polls_in(reply).size == 1
   }
 }

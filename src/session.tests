@@ -1,11 +1,10 @@
 import random
 import ./grid { all_spots }
-import ./storm_reports { side_effects }
+import ./player { game_after, say }
 import ./samples { drawn_orders }
+import ./storm_reports { side_effects }
 
 type FewSeasons = Int where 0 <= it <= 2
-
-fn say(edit game: Game, line: Str) -> List<Text> { respond(edit game, line).lines }
 
 // Words a level as a hole should, from its height above the river in micrometers.
 fn level_in_words(game: Game, spot: Spot, level: Int) -> Text {
@@ -27,12 +26,12 @@ test "a new hole tells the true soil and level" (number: u32, spot: Spot, season
     :clay => "Plain clay. The old bed isn't here or next door."
   }
 
-  expect say(edit game, "hole {spot}")[0] == "{spot}: {soil} {true_reading(game, spot)}."
+  expect say(edit game, "hole {spot}") == "{spot}: {soil} {true_reading(game, spot)}."
 }
 
 test "`holes` and `look` tell the true level and crest after a storm" (number: u32, spot: Spot) {
   var game = Game(number)
-  expect say(edit game, "holes")[0] == "You haven't dug any test holes. Try `hole J4`."
+  expect say(edit game, "holes") == "You haven't dug any test holes. Try `hole J4`."
   _ = say(edit game, "hole {spot}")
   _ = say(edit game, "next")
   ground = 70 + spot.index()
@@ -41,34 +40,34 @@ test "`holes` and `look` tell the true level and crest after a storm" (number: u
 
   crest = level_in_words(game, spot, game.water.tanks[ground].floor + peak)
   reading = "{true_reading(game, spot)}. Last season's high was {crest}."
-  expect say(edit game, "holes")[0] == "{spot} {game.town.at(spot).soil.name.pad_end(6)} {reading}"
-  expect say(edit game, "look {spot}").has("  {reading}")
+  expect say(edit game, "holes") == "{spot} {game.town.at(spot).soil.name.pad_end(6)} {reading}"
+  expect say(edit game, "look {spot}").lines().has("  {reading}")
 }
 
 test "a hole's crest is no lower than the water stood when the season began" {
-  var game = Game(8)
-  _ = say(edit game, "next")
-  expect say(edit game, "hole J5")[0].ends_with("Water stands 196 cm down.")
+  var game = game_after(8, ["next"])
+  expect say(edit game, "hole J5").ends_with("Water stands 196 cm down.")
 
   // From here on the water only falls.
   _ = say(edit game, "open I5 J5")
   _ = say(edit game, "next")
-  expect say(edit game, "holes")[0].ends_with(" Last season's high was 196 cm down.")
+  expect say(edit game, "holes").ends_with(" Last season's high was 196 cm down.")
 }
 
 test "a hole whose water only fell gives the season's high, and doesn't say that it rose" {
-  var game = Game(27)
-  for line in ["hole C7", "next"] { _ = say(edit game, line) }
-  expect say(edit game, "holes")[0]
+  var game = game_after(27, ["hole C7", "next"])
+  expect say(edit game, "holes")
     == "C7 clay   Water stands 228 cm down. Last season's high was 202 cm down."
 
   _ = say(edit game, "next")
   reading = "Water stands 241 cm down. Last season's high was 228 cm down."
-  expect say(edit game, "look C7").has("  {reading}")
+  expect say(edit game, "look C7").lines().has("  {reading}")
 
   _ = say(edit game, "hole D7")
-  expect say(edit game, "holes")[..2]
-    == ["C7 clay   {reading}", "D7 silt   Water stands 284 cm down."]
+  expect say(edit game, "holes") == """
+    C7 clay   {reading}
+    D7 silt   Water stands 284 cm down.
+    """
 }
 
 test "in a drawn game, each hole tells its level and its season's high, risen or not" (
@@ -90,18 +89,14 @@ test "in a drawn game, each hole tells its level and its season's high, risen or
 
       reading =
         "{true_reading(game, spot)}. Last season's high was {level_in_words(game, spot, high)}."
-      expect holes[row] == "{spot} {game.town.at(spot).soil.name.pad_end(6)} {reading}"
-      expect say(edit game, "look {spot}").has("  {reading}")
+      expect holes.lines()[row] == "{spot} {game.town.at(spot).soil.name.pad_end(6)} {reading}"
+      expect say(edit game, "look {spot}").lines().has("  {reading}")
     }
   }
 }
 
 // Gives an order in town 1, with a season's money, and returns what was charged.
-fn charge_for(line: Str) -> Int {
-  var game = Game(1)
-  _ = say(edit game, line)
-  60_000 - game.money
-}
+fn charge_for(line: Str) -> Int { 60_000 - game_after(1, [line]).money }
 
 test charge_for {
   "hole B1"  => 2000
@@ -117,7 +112,7 @@ test charge_for {
 
 test "the help lists each price beside its job" {
   var game = Game(1)
-  help = say(edit game, "help").join(" ").words().list().join(" ")
+  help = say(edit game, "help").words().list().join(" ")
   expect help.contains(
     each(
       "hole $2,000 Shows",
@@ -143,7 +138,7 @@ test "`look` offers just the jobs that are accepted, at what they then cost" (
     }
   }
 
-  expect say(edit game, "look {spot}").has("  Possible: {offers.join(", ")}")
+  expect say(edit game, "look {spot}").lines().has("  Possible: {offers.join(", ")}")
 }
 
 test "looking, mistyping and being refused change nothing" {
@@ -186,10 +181,10 @@ test "each job is confirmed, and each refusal gives its own reason" {
     ("drain J5", "J5: A channel needs no drain."),
     ("open J4", "J4: You dig through Main Street and find silt. It's only a ditch."),
   ] {
-    expect say(edit game, line)[0] == expected
+    expect say(edit game, line) == expected
   }
 
-  expect say(edit game, "hole A1 A1")[1] == "A1: There's already a test hole here."
+  expect say(edit game, "hole A1 A1").lines()[1] == "A1: There's already a test hole here."
 }
 
 type FewSpots = List<Spot> where 1 <= it.size <= 6
@@ -198,22 +193,22 @@ test "naming several lots does the same as ordering each on its own line" (spots
   var together = Game(1), apart = copy together
   job = each(Job.all)
   names = spots.map(spot => "{spot}")
-  replies = names.map(name => say(edit apart, "{job.name} {name}")[0])
-  expect say(edit together, "{job.name} {names.join(" ")}")[..spots.size] == replies
+  replies = names.map(name => say(edit apart, "{job.name} {name}"))
+  expect say(edit together, "{job.name} {names.join(" ")}") == replies.join("\n")
   expect together == apart
 }
 
 // Plays a term of town 1, in which the sewer is widened and then these lots are opened as money
 // allows. Returns all that's printed.
 fn term_of_opening(spots: [Spot]) -> Text {
-  var game = Game(1), lines = List<Text>()
-  for line in ["widen F4 G4", "next"] { lines += say(edit game, line) }
+  var game = Game(1), replies = List<Text>()
+  for line in ["widen F4 G4", "next"] { replies.push(say(edit game, line)) }
   while not game.is_over() {
-    for spot in spots { lines += say(edit game, "open {spot}") }
-    lines += say(edit game, "next")
+    for spot in spots { replies.push(say(edit game, "open {spot}")) }
+    replies.push(say(edit game, "next"))
   }
 
-  lines.join("\n")
+  replies.join("\n")
 }
 
 test "the best ending takes the whole bed, and one buried lot is enough to miss it" {
@@ -231,16 +226,15 @@ test "the best ending takes the whole bed, and one buried lot is enough to miss 
 }
 
 test "the score after a storm sets the damage so far against the idle town's" {
-  var game = Game(1), idle = Game(1), total = 0, idle_total = 0, lines = List<Text>()
-  _ = say(edit game, "widen F4 G4")
+  var game = game_after(1, ["widen F4 G4"]), idle = Game(1), total = 0, idle_total = 0, news = ""
   for _ in 0..2 {
-    lines = say(edit game, "next")
+    news = say(edit game, "next")
     idle.end_season()
     total += game.latest.damage()
     idle_total += idle.latest.damage()
   }
 
-  expect lines.has(
+  expect news.lines().has(
     "Damage so far: ${total.with_commas()}, against ${idle_total.with_commas()} with no work. "
       + "{100 * (idle_total - total) / idle_total}% prevented."
   )
@@ -252,11 +246,11 @@ test "each storm is the one forecast, and its news is of the town with the work 
   var game = Game(number)
   opening = say(edit game, "next")
   _ = say(edit game, "widen G5")
-  news = say(edit game, "next").join("\n")
+  news = say(edit game, "next")
 
   // The second season always has a cloudburst.
   latest = copy game.latest
-  expect opening.has("Forecast: a cloudburst, 34 to 50 mm.")
+  expect opening.lines().has("Forecast: a cloudburst, 34 to 50 mm.")
     and 34 <= latest.storm.millimeters <= 50
   expect news.contains("--- {latest.storm.millimeters} mm falls in a cloudburst ---")
   without = game.latest_without_work else panic("a drain was widened")
@@ -280,74 +274,71 @@ test "`map`, `water` and `report` each show their own page, and the report every
     ("report", damage_report(latest, 70) + pipe_report(latest) + rain_account(latest.account)),
   )
 
-  expect say(edit game, line) == page + ["[Season 1 of 12, $60,000 to spend] Your orders?"]
+  expect say(edit game, line) == page.join("\n")
+  expect story.status(game) == "[Season 1 of 12, $60,000 to spend] Your orders?"
 }
 
 test "`look` gives a lot's measures, its work and its water" {
-  var game = Game(1)
-  _ = say(edit game, "seal F3")
-  _ = say(edit game, "pump F3")
-  _ = say(edit game, "drain F3")
-  expect say(edit game, "look F3")[..6] == [
-    "F3: the toyshop, 401 cm above the river.",
-    "  The cellar is 191 cm deep. It's sealed. It has a pump.",
-    "  A narrow drain runs here.",
-    "  Nobody has dug here.",
-    "  The last storm left 47 cm of water here.",
-    "  Possible: hole $2,000, widen $25,000, open $45,000",
-  ]
+  var game = game_after(1, ["seal F3", "pump F3", "drain F3"])
+  expect say(edit game, "look F3") == """
+    F3: the toyshop, 401 cm above the river.
+      The cellar is 191 cm deep. It's sealed. It has a pump.
+      A narrow drain runs here.
+      Nobody has dug here.
+      The last storm left 47 cm of water here.
+      Possible: hole $2,000, widen $25,000, open $45,000
+    """
 }
 
 test "each of several holes is read on its own lot" {
   var game = Game(1)
   (j4, j5) = (Spot { column: 9, row: 3 }, Spot { column: 9, row: 4 })
-  expect say(edit game, "hole J4 J5")[..2] == [
-    "J4: Flood silt. The old bed is on a lot next door. {true_reading(game, j4)}.",
-    "J5: River gravel! This is the old bed. {true_reading(game, j5)}.",
-  ]
+  expect say(edit game, "hole J4 J5") == """
+    J4: Flood silt. The old bed is on a lot next door. {true_reading(game, j4)}.
+    J5: River gravel! This is the old bed. {true_reading(game, j5)}.
+    """
 }
 
 test "`repay` takes each lot in turn, and says why it refuses one" {
-  var game = Game(6)
-  for line in ["next", "open E6 D7 J2"] { _ = say(edit game, line) }
-  expect say(edit game, "repay E6 J2 C4 A2 F3 F3 F6 D5 F7") == [
-    "E6: Nobody here is out of pocket.",
-    "J2: Nobody here is out of pocket.",
-    "C4: Nobody here is out of pocket.",
-    "A2: Nobody here is out of pocket.",
-    "F3: You repay the pharmacy $11,500.",
-    "F3: Nobody here is out of pocket.",
-    "F6: You repay the Farouk house $8,350.",
-    "D5: You repay the butcher $8,500.",
-    "F7: You repay the Hale house $1,450.",
-    "[Season 2 of 12, $200 to spend] Your orders?",
-  ]
+  var game = game_after(6, ["next", "open E6 D7 J2"])
+  expect say(edit game, "repay E6 J2 C4 A2 F3 F3 F6 D5 F7") == """
+    E6: Nobody here is out of pocket.
+    J2: Nobody here is out of pocket.
+    C4: Nobody here is out of pocket.
+    A2: Nobody here is out of pocket.
+    F3: You repay the pharmacy $11,500.
+    F3: Nobody here is out of pocket.
+    F6: You repay the Farouk house $8,350.
+    D5: You repay the butcher $8,500.
+    F7: You repay the Hale house $1,450.
+    """
 
-  expect say(edit game, "repay E7")[0] == "E7: That costs $4,600, and you have $200."
+  expect story.status(game) == "[Season 2 of 12, $200 to spend] Your orders?"
+  expect say(edit game, "repay E7") == "E7: That costs $4,600, and you have $200."
 }
 
 test "`look` ends with what `repay` would cost, which starts again with each storm" {
   var game = Game(24)
   for _ in 0..2 {
-    expect not say(edit game, "look H3").join("\n").contains("repay")
+    expect not say(edit game, "look H3").contains("repay")
     _ = say(edit game, "next")
-    expect say(edit game, "look H3").last_items(2)[0] == "  `repay` would cost $10,000."
-    expect say(edit game, "repay H3")[0] == "H3: You repay the butcher $10,000."
+    expect say(edit game, "look H3").ends_with("\n  `repay` would cost $10,000.")
+    expect say(edit game, "repay H3") == "H3: You repay the butcher $10,000."
   }
 
   _ = say(edit game, "open E5")
-  expect not say(edit game, "look E5").join("\n").contains("repay")
+  expect not say(edit game, "look E5").contains("repay")
 }
 
 test "repaying isn't work, and changes no water and no damage" {
-  var game = Game(6)
-  _ = say(edit game, "next")
+  var game = game_after(6, ["next"])
   var unpaid = copy game
   _ = say(edit game, "repay F6 F3")
   news = say(edit game, "next")
-  expect not news.join("\n").contains("This season's work")
-  expect news.has(
-    say(edit unpaid, "next").first_where(line => line.starts_with("Damage so far"))
+  expect not news.contains("This season's work")
+  unpaid_news = say(edit unpaid, "next")
+  expect news.lines().has(
+    unpaid_news.lines().first_where(line => line.starts_with("Damage so far"))
       else panic("each storm has a score")
   )
   expect game.water == unpaid.water and game.latest == unpaid.latest
@@ -355,9 +346,8 @@ test "repaying isn't work, and changes no water and no damage" {
 }
 
 test "the poll follows the score after a storm" {
-  var game = Game(6)
-  _ = say(edit game, "seal F6 D5 D7")
-  expect say(edit game, "next").join("\n").contains("""
+  var game = game_after(6, ["seal F6 D5 D7"])
+  expect say(edit game, "next").contains("""
     Damage so far: $75,700, against $89,900 with no work. 15% prevented.
     Poll: 3 for you, 16 against, 18 staying home.
     """)
@@ -365,16 +355,14 @@ test "the poll follows the score after a storm" {
 
 test "`voters` has no heading until someone is listed, and no amounts for a bought household" {
   var game = Game(6)
-  expect say(edit game, "voters")
-    == ["Poll: 0 for you, 0 against, 37 staying home.", story.status(game)]
+  expect say(edit game, "voters") == "Poll: 0 for you, 0 against, 37 staying home."
 
   _ = say(edit game, "open A1")
-  expect say(edit game, "voters") == [
-    "     Household           Vote                            Loss   No work",
-    "  A1 the Ito house       against: lost to a ditch",
-    "Poll: 0 for you, 1 against, 36 staying home.",
-    story.status(game),
-  ]
+  expect say(edit game, "voters") == """
+         Household           Vote                            Loss   No work
+      A1 the Ito house       against: lost to a ditch
+    Poll: 0 for you, 1 against, 36 staying home.
+    """
 }
 
 test "the help explains `repay` and `voters`, and warns of the neighbors' votes" {
@@ -386,18 +374,11 @@ test "the help explains `repay` and `voters`, and warns of the neighbors' votes"
   )
 }
 
-// Plays these lines in a new game, and returns the page that `voters` then shows.
-fn voters_after(number: u32, input: [Str]) -> Text {
-  var game = Game(number)
-  for line in input { _ = say(edit game, line) }
-  reply = say(edit game, "voters")
-  reply[..reply.size - 1].join("\n")
-}
-
 test "`voters` shows who was spared, who was repaid and who got the water" {
-  expect voters_after(6, [
+  var game = game_after(6, [
     "seal F6 D5 D7", "next", "repay B7 B7 F6 E6", "repay F3 K9", "seal F3 E3", "repay F3 E3 D3",
-  ]) == """
+  ])
+  expect say(edit game, "voters") == """
          Household           Vote                            Loss   No work
       I1 the Larsen house    against: still waiting        $2,650    $2,800
       F2 the Eklund house    against: still waiting        $2,500    $2,800
@@ -422,7 +403,8 @@ test "`voters` shows who was spared, who was repaid and who got the water" {
 }
 
 test "`voters` shows who was bought, and who fears being next" {
-  expect voters_after(6, ["next", "open E6 D7 J2", "repay E6 D7 F6", "next", "open F6"]) == """
+  var game = game_after(6, ["next", "open E6 D7 J2", "repay E6 D7 F6", "next", "open F6"])
+  expect say(edit game, "voters") == """
          Household           Vote                            Loss   No work
       I1 the Larsen house    against: still waiting        $4,700    $4,700
       D2 the Kaplan house    against: still waiting        $1,750    $1,750
@@ -451,7 +433,8 @@ test "`voters` shows who was bought, and who fears being next" {
 }
 
 test "`voters` shows only what's been lost since a repayment" {
-  expect voters_after(24, ["next", "repay H1 H3", "next"]) == """
+  var game = game_after(24, ["next", "repay H1 H3", "next"])
+  expect say(edit game, "voters") == """
          Household           Vote                            Loss   No work
       H1 the Hale house      for: better off               $3,550    $7,100
       E2 the Dubois house    against: still waiting        $1,750    $1,750

@@ -2,26 +2,22 @@
 import random
 import ./game { Game }
 import ./grid { Spot, all_spots }
+import ./player { game_after, say }
 import ./samples { drawn_orders }
-import ./session { respond }
 import ./story
 import ./town { Town }
 
-fn about_sewer(lines: [Text]) -> List<Text> { lines.filter(line => line.contains("sewer")) }
-
-fn game_after(number: u32, input: [Str]) -> Game {
-  var game = Game(number)
-  for line in input { _ = respond(edit game, line) }
-  game
+fn about_sewer(reply: Str) -> List<Text> {
+  reply.lines().filter(line => line.contains("sewer")).map(line => "{line}")
 }
 
 test "a wide sewer that floods shops is reported after the damage lines" {
   var game = game_after(23, ["widen G4 H4", "next"])
-  expect respond(edit game, "next").lines.join("\n").contains("""
+  expect say(edit game, "next").contains("""
       and 25 more. `report` lists them all.
     The Main Street sewer backed up into 7 shops.
     """)
-  expect respond(edit game, "report").lines.join("\n").contains("""
+  expect say(edit game, "report").contains("""
       D4 Main Street          10 cm over the road        $1,000
     The Main Street sewer backed up into 7 shops.
     """)
@@ -30,25 +26,24 @@ test "a wide sewer that floods shops is reported after the damage lines" {
 test "a drain that's laid after the storm doesn't alter the sewer's line" {
   var game = game_after(32, ["widen H4"])
   expected: List<Text> = ["The Main Street sewer backed up into 1 shop."]
-  expect about_sewer(respond(edit game, "next").lines) == expected
-  expect about_sewer(respond(edit game, "report").lines) == expected
-  expect respond(edit game, "drain D3").lines[0] == "D3: You lay a narrow drain."
-  expect about_sewer(respond(edit game, "report").lines) == expected
+  expect about_sewer(say(edit game, "next")) == expected
+  expect about_sewer(say(edit game, "report")) == expected
+  expect say(edit game, "drain D3") == "D3: You lay a narrow drain."
+  expect about_sewer(say(edit game, "report")) == expected
 }
 
 test "a shop that had its own drain in the storm isn't counted against the sewer" {
   var game = game_after(23, ["widen G4 H4", "next", "drain E3 F2 F1"])
   for line in ["next", "report"] {
-    expect about_sewer(respond(edit game, line).lines)
-      == ["The Main Street sewer backed up into 6 shops."]
+    expect about_sewer(say(edit game, line)) == ["The Main Street sewer backed up into 6 shops."]
   }
 }
 
 test "the sewer isn't mentioned if only a shop's own drain ran backward" {
   var game = game_after(7, ["widen G4 H4", "next", "drain H5"])
-  expect about_sewer(respond(edit game, "next").lines) == []
-  report = respond(edit game, "report").lines
-  expect report.has("  H5 the bookshop         10 cm up the floor drain   $4,500")
+  expect about_sewer(say(edit game, "next")) == []
+  report = say(edit game, "report")
+  expect report.lines().has("  H5 the bookshop         10 cm up the floor drain   $4,500")
   expect about_sewer(report) == []
 }
 
@@ -66,7 +61,8 @@ fn expected_of_sewer(edit game: Game, town: Town) -> List<Text> {
     return ["The Main Street sewer backed up behind narrow pipe at {names}."]
   }
 
-  shops = respond(edit game, "report").lines
+  report = say(edit game, "report")
+  shops = report.lines()
     .filter(line => line.contains("up the floor drain"))
     .map(line => town.at(Spot.parse(line[2..4]) else panic("a damage line begins with its lot")))
     .count(lot => lot.use == :shop and lot.drain is none)
@@ -83,16 +79,16 @@ test "in a drawn game, each storm's news and report own up to the shops that the
   set_time_limit(120s)
   var game = Game(number), rng = random.new(number)
   var expected = expected_of_sewer(edit game, game.town)
-  expect about_sewer(story.briefing(game)) == expected
+  expect about_sewer(story.briefing(game).join("\n")) == expected
 
   // Narrow pipe would get the line in nearly every storm, so it's widened first.
-  _ = respond(edit game, "widen D4 E4 F4 G4 H4 I4 J4")
+  _ = say(edit game, "widen D4 E4 F4 G4 H4 I4 J4")
   for _ in 0..6 {
-    for order in drawn_orders(edit rng) { _ = respond(edit game, order) }
-    expect about_sewer(respond(edit game, "report").lines) == expected
+    for order in drawn_orders(edit rng) { _ = say(edit game, order) }
+    expect about_sewer(say(edit game, "report")) == expected
 
     town = copy game.town
-    news = respond(edit game, "next").lines
+    news = say(edit game, "next")
     expected = expected_of_sewer(edit game, town)
     expect about_sewer(news) == expected
   }

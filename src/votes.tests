@@ -1,16 +1,9 @@
 import random
 import ./grid { all_spots }
 import ./money { dollars }
-import ./session { respond }
+import ./player { game_after, say }
 
 fn lot_named(name: Str) -> Spot { Spot.parse(name) else panic("it's on the map") }
-
-// Town 6 after one storm, with $120,000 to spend.
-fn after_one_storm() -> Game {
-  var game = Game(6)
-  game.end_season()
-  game
-}
 
 test "the storm before the term brings nobody out to vote" (number: u32) {
   game = Game(number)
@@ -37,7 +30,7 @@ test "an opened yard or street frightens nobody, and has no vote" {
 }
 
 test "a household that freed the stream frightens nobody, and doesn't fear a ditch" {
-  var game = after_one_storm()
+  var game = game_after(6, ["next"])
   game.order(:open, lot_named("D7"))
   expect vote_of(game, lot_named("E7")) == :still_waiting
   game.order(:open, lot_named("E7"))
@@ -46,7 +39,7 @@ test "a household that freed the stream frightens nobody, and doesn't fear a dit
 }
 
 test "repaying wins a vote, but not from the neighbor of a ditch" {
-  var game = after_one_storm()
+  var game = game_after(6, ["next"])
   farouk = lot_named("F6")
   _ = game.repay(farouk)
   expect vote_of(game, farouk) == :better_off
@@ -75,7 +68,7 @@ test "a household that only the work flooded is against, and stays home once it'
 }
 
 test "a canvass lists those whose reason would change, even if their side wouldn't" {
-  var game = after_one_storm()
+  var game = game_after(6, ["next"])
   young = lot_named("E6")
   game.order(:hole, young)
   expect canvass(game, young) == Canvass {
@@ -179,7 +172,7 @@ test "`voters` and `repay` agree with a plain model, after each order of a drawn
     for verb in ["repay", "open", "repay", "seal", "repay", "pump", "repay", "repay"] {
       spot = all_spots[rng.below(all_spots.size)]
       money = game.money
-      _ = respond(edit game, "{verb} {spot}")
+      _ = say(edit game, "{verb} {spot}")
       var repaid = 0
       if edit everyone.first_where(each => each.spot == spot) is some(household) {
         if verb == "open" and game.money < money { household.is_bought = true }
@@ -189,8 +182,8 @@ test "`voters` and `repay` agree with a plain model, after each order of a drawn
       }
 
       if verb == "repay" { expect game.money == money - repaid }
-      page = respond(edit game, "voters").lines.map(line => line.words().list().join(" "))
-      expect page[..page.size - 1] == expected_page(everyone)
+      page = say(edit game, "voters")
+      expect page.lines().map(line => line.words().list().join(" ")) == expected_page(everyone)
     }
   }
 }
