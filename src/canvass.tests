@@ -2,7 +2,7 @@
 import random
 import ./game { Game }
 import ./grid { Spot, all_spots }
-import ./player { game_after, say }
+import ./player { drawn_orders, game_after, say }
 
 test "a canvass shows who would turn against a ditch, and who would free the stream" {
   var game = game_after(6, ["hole E2 D7"])
@@ -147,8 +147,8 @@ test "the help lists `canvass` among the free commands" {
 fn drawn_game(number: u32) -> Game {
   var game = Game(number), rng = random.new(number)
   for _ in 0..2 {
-    for verb in "hole hole hole hole hole hole open repay repay seal".words() {
-      _ = say(edit game, "{verb} {all_spots[rng.below(all_spots.size)]}")
+    for order in drawn_orders(edit rng, "hole hole hole hole hole hole open repay repay seal") {
+      _ = say(edit game, order.line())
     }
 
     _ = say(edit game, "next")

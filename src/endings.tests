@@ -2,8 +2,7 @@
 import random
 import ./game { Game }
 import ./grid { all_spots }
-import ./player { say }
-import ./samples { drawn_orders }
+import ./player { mixed_orders, say }
 
 // Each item has one season's orders, with semicolons between them. Returns all the replies.
 fn play_term(number: u32, seasons: [Str]) -> Text {
@@ -302,7 +301,7 @@ test "a storm leaves lots out only while `report` can be asked for, and the last
   set_time_limit(120s)
   var game = Game(number), rng = random.new(number)
   while not game.is_over() {
-    for order in drawn_orders(edit rng) { _ = say(edit game, order) }
+    for order in mixed_orders(edit rng) { _ = say(edit game, order.line()) }
     reply = say(edit game, "next")
     lines = reply.lines()
     damaged = all_spots.filter(spot => game.latest.damage_at(spot) > 0)

@@ -1,3 +1,4 @@
+import ./samples { lot_named }
 import ./session { respond }
 import ./story
 
@@ -51,10 +52,10 @@ test "a season's work is compared with the same storm without it" {
 
 test "the comparison leaves out only this season's work, and a quiet season has none" {
   var game = Game(1)
-  game.order(:seal, Spot { column: 5, row: 2 })
+  game.order(:seal, lot_named("F3"))
   game.end_season()
   var rested = copy game
-  game.order(:pump, Spot { column: 4, row: 2 })
+  game.order(:pump, lot_named("E3"))
   game.end_season()
   rested.end_season()
   expect game.latest_without_work == rested.latest and rested.latest_without_work is none
@@ -75,7 +76,7 @@ test "the stream runs free only once its last lot is open, whichever that is" (n
 
 test "an opened street has no cellar to fill" {
   var game = Game(1)
-  mill_lane = Spot { column: 2, row: 2 }
+  mill_lane = lot_named("C3")
   game.order(:open, mill_lane)
   game.end_season()
   expect game.latest.marks.peak(:cellar, mill_lane) == 0
@@ -83,7 +84,7 @@ test "an opened street has no cellar to fill" {
 
 test "a ditch that's far from any drain loses no water to a pipe" {
   var game = Game(1)
-  yard = Spot { column: 0, row: 0 }
+  yard = lot_named("A1")
   game.order(:open, yard)
   game.end_season()
   expect game.latest.marks.peak(:pipe, yard) == 0
@@ -114,7 +115,7 @@ test "a lot's ledger adds up the term's storms, with the work and without it" {
 test "a loss is repaid whole or not at all, and can take the last dollar" {
   var game = Game(6)
   game.end_season()
-  farouk = Spot { column: 5, row: 5 }
+  farouk = lot_named("F6")
   game.money = 8349
   expect game.repay(farouk) fails :too_dear(8350)
   game.money = 8350

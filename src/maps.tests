@@ -1,4 +1,5 @@
 import ./grid { all_spots }
+import ./samples { lot_named }
 import ./works { Job }
 
 fn cell_at(map: [Text], spot: Spot, line: Int) -> Text {
@@ -23,7 +24,7 @@ test "no soil shows until it's dug, and then only there" (number: u32, spot: Spo
 
 test "the town map shows each kind of work" {
   var game = Game(1)
-  home = Spot { column: 1, row: 0 }
+  home = lot_named("B1")
   for job in [Job.seal, :pump, :drain, :hole] { game.order(job, home) }
   expect cell_at(town_map(game), home, 0) == "[home]"
   expect cell_at(town_map(game), home, 1) == "clay^+"

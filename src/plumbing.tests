@@ -1,5 +1,5 @@
 import ./founding { found }
-import ./samples { busy_town }
+import ./samples { busy_town, lot_named }
 
 fn Plumbing.joins(self, a: Size, b: Size) -> Bool {
   @links.any(link => (link.from, link.to) == (a, b) or (link.from, link.to) == (b, a))
@@ -76,8 +76,8 @@ test "surface water runs down the steps above 6 cm, or 30 cm with a seal that's 
 
 test "a shop's floor drain runs to Main Street's sewer, unless it has its own drain" {
   var town = found(1)
-  shop = Spot { column: 5, row: each(2, 4) }
-  (cellar, sewer) = (tank_at(:cellar, shop), tank_at(:pipe, Spot { column: 5, row: 3 }))
+  shop = lot_named(each("F3", "F5"))
+  (cellar, sewer) = (tank_at(:cellar, shop), tank_at(:pipe, lot_named("F4")))
   expect plumb(town).joins(sewer, cellar) and not plumb(town).joins(tank_at(:pipe, shop), cellar)
 
   town.at(shop).drain = :narrow

@@ -1,9 +1,11 @@
-// Makes towns in which work has been done, and orders for it, for the tests of several modules.
+// Names lots, and makes towns in which work has been done, for the tests of several modules.
 import random
 import ./founding { found }
-import ./grid { all_spots }
+import ./grid { Spot, all_spots }
 import ./town { Town }
 import ./works { Job, carry_out, obstacle }
+
+pub fn lot_named(name: Str) -> Spot { Spot.parse(name) else panic("it's on the map") }
 
 // Does far more work than a term could pay for, so that the jobs meet each other in every way.
 pub fn busy_town(number: u32) -> Town {
@@ -15,10 +17,4 @@ pub fn busy_town(number: u32) -> Town {
   }
 
   town
-}
-
-// One season's lines of input. Some will be refused, as a player's are.
-pub fn drawn_orders(edit rng: random.Rng) -> List<Text> {
-  verbs = "hole seal pump drain widen open repay".words().list()
-  List.filled_by(6, _ => "{verbs[rng.below(verbs.size)]} {all_spots[rng.below(all_spots.size)]}")
 }

@@ -1,7 +1,7 @@
 import random
 import ./grid { all_spots }
-import ./player { game_after, say }
-import ./samples { drawn_orders }
+import ./player { game_after, mixed_orders, say }
+import ./samples { lot_named }
 import ./storm_reports { side_effects }
 
 type FewSeasons = Int where 0 <= it <= 2
@@ -77,7 +77,7 @@ test "in a drawn game, each hole tells its level and its season's high, risen or
   var game = Game(number), rng = random.new(number)
   for _ in 0..4 {
     for spot in rng.sample(all_spots, 5) { _ = say(edit game, "hole {spot}") }
-    for order in drawn_orders(edit rng) { _ = say(edit game, order) }
+    for order in mixed_orders(edit rng) { _ = say(edit game, order.line()) }
     start = copy game.water
     _ = say(edit game, "next")
 
@@ -292,7 +292,7 @@ test "`look` gives a lot's measures, its work and its water" {
 
 test "each of several holes is read on its own lot" {
   var game = Game(1)
-  (j4, j5) = (Spot { column: 9, row: 3 }, Spot { column: 9, row: 4 })
+  (j4, j5) = (lot_named("J4"), lot_named("J5"))
   expect say(edit game, "hole J4 J5") == """
     J4: Flood silt. The old bed is on a lot next door. {true_reading(game, j4)}.
     J5: River gravel! This is the old bed. {true_reading(game, j5)}.

@@ -1,9 +1,9 @@
 // Reads what the game says of the sewer, as a player would.
 import random
 import ./game { Game }
-import ./grid { Spot, all_spots }
-import ./player { game_after, say }
-import ./samples { drawn_orders }
+import ./grid { all_spots }
+import ./player { game_after, mixed_orders, say }
+import ./samples { lot_named }
 import ./story
 import ./town { Town }
 
@@ -64,7 +64,7 @@ fn expected_of_sewer(edit game: Game, town: Town) -> List<Text> {
   report = say(edit game, "report")
   shops = report.lines()
     .filter(line => line.contains("up the floor drain"))
-    .map(line => town.at(Spot.parse(line[2..4]) else panic("a damage line begins with its lot")))
+    .map(line => town.at(lot_named(line[2..4])))
     .count(lot => lot.use == :shop and lot.drain is none)
   match shops {
     0 => []
@@ -84,7 +84,7 @@ test "in a drawn game, each storm's news and report own up to the shops that the
   // Narrow pipe would get the line in nearly every storm, so it's widened first.
   _ = say(edit game, "widen D4 E4 F4 G4 H4 I4 J4")
   for _ in 0..6 {
-    for order in drawn_orders(edit rng) { _ = say(edit game, order) }
+    for order in mixed_orders(edit rng) { _ = say(edit game, order.line()) }
     expect about_sewer(say(edit game, "report")) == expected
 
     town = copy game.town

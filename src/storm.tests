@@ -1,6 +1,6 @@
 import ./founding { found }
 import ./plumbing { new_basin, tank_count }
-import ./samples { busy_town }
+import ./samples { busy_town, lot_named }
 import ./town { Lot }
 import ./water { Gap, centimeter }
 import ./weather { Kind, Season, storm_in }
@@ -104,7 +104,7 @@ test "a season's marks are each tank's highest water, at the start or after any 
 
 test "a new pump doesn't erase the water that a cellar began the season with" {
   var town = found(1), basin = new_basin(town)
-  home = Spot { column: 1, row: 0 }
+  home = lot_named("B1")
   town.at(home).has_pump = true
   basin.rain(tank_at(:cellar, home), 2500)
   marks = run_season(edit basin, town, Storm { kind: :soaker, millimeters: 0 })
@@ -240,7 +240,7 @@ test "a cellar's main source brought the most of the water that it held at its d
 
 test "water that leaves a cellar doesn't count against what came in" {
   var marks = no_marks()
-  spot = Spot { column: 4, row: 2 }
+  spot = lot_named("E3")
   expect marks.main_source(spot) is none
 
   var total = 0

@@ -1,6 +1,7 @@
 import ./game { Game }
 import ./lot_reports { hole_report }
 import ./plumbing { tank_at, tank_count }
+import ./samples { lot_named }
 import ./storm { Watermarks }
 
 fn numbers_in(lines: [Text]) -> List<Int> {
@@ -63,7 +64,7 @@ test "the report gives each lot's depth, its cost and how the water came in" {
   ]
 
   for (name, layer, source, depth) in marks {
-    spot = Spot.parse(name) else panic("it's on the map")
+    spot = lot_named(name)
     flood.marks.peaks[tank_at(layer, spot)] = depth
     flood.marks.sources[spot.index()] = source
     if name == "F2" { flood.town.at(spot).is_sealed = true }
@@ -102,7 +103,7 @@ test "a trickle over the seal isn't blamed for last season's water" {
   }
 
   // Of 66,863 liters, 160 came in this season.
-  expect damage_line(game.latest, Spot { column: 5, row: 5 }).contains(" 53 cm left from before ")
+  expect damage_line(game.latest, lot_named("F6")).contains(" 53 cm left from before ")
 }
 
 test "every lot counts toward the total" (spot: Spot) {
@@ -114,8 +115,8 @@ test "every lot counts toward the total" (spot: Spot) {
 
 test "side effects give both depths, and leave out a change of under 2 cm" {
   var with_work = dry_flood(), without = dry_flood()
-  for (column, now, otherwise) in [(3, 9, 8), (4, 0, 20), (5, 12, 10)] {
-    cellar = tank_at(:cellar, Spot { column, row: 1 })
+  for (name, now, otherwise) in [("D2", 9, 8), ("E2", 0, 20), ("F2", 12, 10)] {
+    cellar = tank_at(:cellar, lot_named(name))
     with_work.marks.peaks[cellar] = now * 10_000
     without.marks.peaks[cellar] = otherwise * 10_000
   }
@@ -141,7 +142,7 @@ test "a printed reading is within half a centimeter of the groundwater" (number:
 
 test "a seal's report names who was spared, and who got the water" {
   var game = Game(1)
-  game.order(:seal, Spot { column: 5, row: 2 })
+  game.order(:seal, lot_named("F3"))
   game.end_season()
   without = game.latest_without_work else panic("there was work")
   lines = side_effects(game.latest, without)
@@ -153,7 +154,7 @@ test "the sewer's report names its bottlenecks, until they're widened" {
   var game = Game(1)
   expect pipe_report(game.latest)
     == ["The Main Street sewer backed up behind narrow pipe at F4 G4."]
-  for column in [5, 6] { game.order(:widen, Spot { column, row: 3 }) }
+  for name in ["F4", "G4"] { game.order(:widen, lot_named(name)) }
   game.end_season()
   expect pipe_report(game.latest).is_empty()
 }

@@ -1,9 +1,8 @@
 import random
 import ./grid { all_spots }
 import ./money { dollars }
-import ./player { game_after, say }
-
-fn lot_named(name: Str) -> Spot { Spot.parse(name) else panic("it's on the map") }
+import ./player { Order, drawn_orders, game_after, say }
+import ./samples { lot_named }
 
 test "the storm before the term brings nobody out to vote" (number: u32) {
   game = Game(number)
@@ -169,10 +168,10 @@ test "`voters` and `repay` agree with a plain model, after each order of a drawn
       household.yardstick += idle.latest.damage_at(household.spot)
     }
 
-    for verb in ["repay", "open", "repay", "seal", "repay", "pump", "repay", "repay"] {
-      spot = all_spots[rng.below(all_spots.size)]
+    for order in drawn_orders(edit rng, "repay open repay seal repay pump repay repay") {
+      Order { verb, spot } = order
       money = game.money
-      _ = say(edit game, "{verb} {spot}")
+      _ = say(edit game, order.line())
       var repaid = 0
       if edit everyone.first_where(each => each.spot == spot) is some(household) {
         if verb == "open" and game.money < money { household.is_bought = true }

@@ -1,5 +1,6 @@
 import ./founding { found }
 import ./grid { all_spots }
+import ./samples { lot_named }
 
 fn spot_of(town: Town, use: Use) -> Spot {
   all_spots.first_where(spot => town.at(spot).use == use) else panic("a town has one of each")
@@ -20,10 +21,10 @@ test "only a building can be sealed or pumped" {
 
 test "a drain needs another drain, a channel or the river beside it" {
   var town = found(1)
-  corner = Spot { column: 0, row: 0 }
-  next_door = Spot { column: 1, row: 0 }
+  corner = lot_named("A1")
+  next_door = lot_named("B1")
   expect obstacle(town, :drain, corner) == :no_outlet
-  expect obstacle(town, :drain, Spot { column: 9, row: 0 }) is none
+  expect obstacle(town, :drain, lot_named("J1")) is none
   expect obstacle(town, :drain, next_door) is none
 
   carry_out(each(Job.drain, :open), edit town.at(next_door))
@@ -39,7 +40,7 @@ test "only a narrow drain can be widened" {
 }
 
 test "a job changes only what it's for" {
-  home = found(1).at(Spot { column: 1, row: 0 })
+  home = found(1).at(lot_named("B1"))
   (job, expected) = each(
     (Job.hole, Lot { ..home, has_hole: true }),
     (Job.seal, Lot { ..home, is_sealed: true }),
