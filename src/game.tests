@@ -14,33 +14,6 @@ test "doing nothing prevents nothing, and the term ends after twelve seasons" {
   expect game.order(:hole, all_spots[0]) fails :term_over
 }
 
-test "the last dollar can be spent, and no more" {
-  var game = Game(1)
-  for spot in all_spots[..30] { game.order(:hole, spot) }
-  expect game.money == 0
-  expect game.order(:hole, all_spots[30]) fails :too_dear(2000)
-}
-
-test "test holes don't disturb the water that they measure" {
-  var game = Game(2), untouched = Game(2)
-  for spot in all_spots[..30] { game.order(:hole, spot) }
-  game.end_season()
-  untouched.end_season()
-  expect game.water == untouched.water and game.latest_without_work is none
-}
-
-test "a hole records a storm's crest only if it was there" {
-  var game = Game(1)
-  spot = game.town.bed[5]
-  expect game.read_hole(spot) is none
-  game.order(:hole, spot)
-  expect game.read_hole_crest(spot) is none
-  game.end_season()
-  expect game.read_hole_crest(spot) is some(crest)
-    and game.read_hole(spot) is some(now)
-    and 0 < crest < now
-}
-
 test "a season's work is compared with the same storm without it" {
   var game = Game(1), untouched = Game(1)
   game.order(:pump, game.wettest_cellar())

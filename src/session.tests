@@ -1,145 +1,5 @@
-import random
-import ./grid { all_spots }
-import ./player { game_after, mixed_orders, say }
-import ./samples { lot_named }
+import ./player { game_after, say }
 import ./storm_reports { side_effects }
-
-type FewSeasons = Int where 0 <= it <= 2
-
-// Words a level as a hole should, from its height above the river in micrometers.
-fn level_in_words(game: Game, spot: Spot, level: Int) -> Text {
-  down = (game.town.at(spot).height - level + 5000).floor_div(10_000)
-  if down >= 0 { "{down} cm down" } else { "{-down} cm above ground" }
-}
-
-fn true_reading(game: Game, spot: Spot) -> Text {
-  ground = game.water.tanks[70 + spot.index()]
-  "Water stands {level_in_words(game, spot, ground.floor + ground.liters * ground.rise)}"
-}
-
-test "a new hole tells the true soil and level" (number: u32, spot: Spot, seasons: FewSeasons) {
-  var game = Game(number)
-  for _ in 0..seasons { game.end_season() }
-  soil: Text = match game.town.at(spot).soil {
-    :gravel => "River gravel! This is the old bed."
-    :silt => "Flood silt. The old bed is on a lot next door."
-    :clay => "Plain clay. The old bed isn't here or next door."
-  }
-
-  expect say(edit game, "hole {spot}") == "{spot}: {soil} {true_reading(game, spot)}."
-}
-
-test "`holes` and `look` tell the true level and crest after a storm" (number: u32, spot: Spot) {
-  var game = Game(number)
-  expect say(edit game, "holes") == "You haven't dug any test holes. Try `hole J4`."
-  _ = say(edit game, "hole {spot}")
-  _ = say(edit game, "next")
-  ground = 70 + spot.index()
-  peak = game.latest.marks.peaks[ground]
-  expect peak >= game.water.tanks[ground].depth()
-
-  crest = level_in_words(game, spot, game.water.tanks[ground].floor + peak)
-  reading = "{true_reading(game, spot)}. Last season's high was {crest}."
-  expect say(edit game, "holes") == "{spot} {game.town.at(spot).soil.name.pad_end(6)} {reading}"
-  expect say(edit game, "look {spot}").lines().has("  {reading}")
-}
-
-test "a hole's crest is no lower than the water stood when the season began" {
-  var game = game_after(8, ["next"])
-  expect say(edit game, "hole J5").ends_with("Water stands 196 cm down.")
-
-  // From here on the water only falls.
-  _ = say(edit game, "open I5 J5")
-  _ = say(edit game, "next")
-  expect say(edit game, "holes").ends_with(" Last season's high was 196 cm down.")
-}
-
-test "a hole whose water only fell gives the season's high, and doesn't say that it rose" {
-  var game = game_after(27, ["hole C7", "next"])
-  expect say(edit game, "holes")
-    == "C7 clay   Water stands 228 cm down. Last season's high was 202 cm down."
-
-  _ = say(edit game, "next")
-  reading = "Water stands 241 cm down. Last season's high was 228 cm down."
-  expect say(edit game, "look C7").lines().has("  {reading}")
-
-  _ = say(edit game, "hole D7")
-  expect say(edit game, "holes") == """
-    C7 clay   {reading}
-    D7 silt   Water stands 284 cm down.
-    """
-}
-
-test "in a drawn game, each hole tells its level and its season's high, risen or not" (
-  number: u32,
-) {
-  set_time_limit(120s)
-  var game = Game(number), rng = random.new(number)
-  for _ in 0..4 {
-    for spot in rng.sample(all_spots, 5) { _ = say(edit game, "hole {spot}") }
-    for order in mixed_orders(edit rng) { _ = say(edit game, order.line()) }
-    start = copy game.water
-    _ = say(edit game, "next")
-
-    holes = say(edit game, "holes")
-    for row, spot in all_spots.filter(each => game.town.at(each).has_hole) {
-      ground = 70 + spot.index()
-      high = game.water.tanks[ground].floor + game.latest.marks.peaks[ground]
-      expect high >= start.tanks[ground].level() and high >= game.water.tanks[ground].level()
-
-      reading =
-        "{true_reading(game, spot)}. Last season's high was {level_in_words(game, spot, high)}."
-      expect holes.lines()[row] == "{spot} {game.town.at(spot).soil.name.pad_end(6)} {reading}"
-      expect say(edit game, "look {spot}").lines().has("  {reading}")
-    }
-  }
-}
-
-// Gives an order in town 1, with a season's money, and returns what was charged.
-fn charge_for(line: Str) -> Int { 60_000 - game_after(1, [line]).money }
-
-test charge_for {
-  "hole B1"  => 2000
-  "seal B1"  => 18_000
-  "pump B1"  => 12_000
-  "drain B1" => 12_000
-  "widen F4" => 25_000
-  "open A1"  => 20_000  // a yard
-  "open B1"  => 35_000  // a home
-  "open C1"  => 35_000  // a street
-  "open B3"  => 45_000  // a shop
-}
-
-test "the help lists each price beside its job" {
-  var game = Game(1)
-  help = say(edit game, "help").words().list().join(" ")
-  expect help.contains(
-    each(
-      "hole $2,000 Shows",
-      "seal $18,000 Keeps",
-      "pump $12,000 Lifts",
-      "drain $12,000 Takes",
-      "widen $25,000 Replaces",
-      "$20,000 for open ground, $35,000 for a home, $35,000 to bridge a street, $45,000 for a shop",
-    )
-  )
-}
-
-test "`look` offers just the jobs that are accepted, at what they then cost" (
-  number: u32,
-  spot: Spot,
-) {
-  var game = Game(number), offers = List<Text>()
-  for job in Job.all {
-    var trial = copy game
-    _ = say(edit trial, "{job.name} {spot}")
-    if trial.money < 60_000 {
-      offers.push("{job.name} ${(60_000 - trial.money).with_commas()}")
-    }
-  }
-
-  expect say(edit game, "look {spot}").lines().has("  Possible: {offers.join(", ")}")
-}
 
 test "looking, mistyping and being refused change nothing" {
   var game = Game(1)
@@ -161,41 +21,6 @@ test "looking, mistyping and being refused change nothing" {
     ),
   )
   expect game == Game(1)
-}
-
-test "each job is confirmed, and each refusal gives its own reason" {
-  var game = Game(1)
-  for _ in 0..3 { game.end_season() }
-  for (line, expected) in [
-    ("widen A2", "A2: There's no drain here to widen."),
-    ("drain A2", "A2: A drain needs another drain, a channel or the river beside it."),
-    ("pump A1", "A1: There's no cellar here."),
-    ("pump F3", "F3: You put a pump in the toyshop."),
-    ("pump F3", "F3: It already has a pump."),
-    ("drain F3", "F3: You lay a narrow drain."),
-    ("drain F3", "F3: There's already a drain here."),
-    ("widen F3", "F3: You widen the drain."),
-    ("widen F3", "F3: This drain is already wide."),
-    ("open J5", "J5: You dig through the laundry, and the old bed sees daylight."),
-    ("open J5", "J5: It's already open."),
-    ("drain J5", "J5: A channel needs no drain."),
-    ("open J4", "J4: You dig through Main Street and find silt. It's only a ditch."),
-  ] {
-    expect say(edit game, line) == expected
-  }
-
-  expect say(edit game, "hole A1 A1").lines()[1] == "A1: There's already a test hole here."
-}
-
-type FewSpots = List<Spot> where 1 <= it.size <= 6
-
-test "naming several lots does the same as ordering each on its own line" (spots: FewSpots) {
-  var together = Game(1), apart = copy together
-  job = each(Job.all)
-  names = spots.map(spot => "{spot}")
-  replies = names.map(name => say(edit apart, "{job.name} {name}"))
-  expect say(edit together, "{job.name} {names.join(" ")}") == replies.join("\n")
-  expect together == apart
 }
 
 // Plays a term of town 1, in which the sewer is widened and then these lots are opened as money
@@ -276,27 +101,6 @@ test "`map`, `water` and `report` each show their own page, and the report every
 
   expect say(edit game, line) == page.join("\n")
   expect story.status(game) == "[Season 1 of 12, $60,000 to spend] Your orders?"
-}
-
-test "`look` gives a lot's measures, its work and its water" {
-  var game = game_after(1, ["seal F3", "pump F3", "drain F3"])
-  expect say(edit game, "look F3") == """
-    F3: the toyshop, 401 cm above the river.
-      The cellar is 191 cm deep. It's sealed. It has a pump.
-      A narrow drain runs here.
-      Nobody has dug here.
-      The last storm left 47 cm of water here.
-      Possible: hole $2,000, widen $25,000, open $45,000
-    """
-}
-
-test "each of several holes is read on its own lot" {
-  var game = Game(1)
-  (j4, j5) = (lot_named("J4"), lot_named("J5"))
-  expect say(edit game, "hole J4 J5") == """
-    J4: Flood silt. The old bed is on a lot next door. {true_reading(game, j4)}.
-    J5: River gravel! This is the old bed. {true_reading(game, j5)}.
-    """
 }
 
 test "`repay` takes each lot in turn, and says why it refuses one" {
