@@ -1,8 +1,10 @@
-// Plays `canvass` through the session, as a player would.
+// Checks what `canvass` foretells, and when it refuses.
 import random
 import ./game { Game }
 import ./grid { Spot, all_spots }
 import ./player { drawn_orders, game_after, say }
+import ./samples { lot_named }
+import ./votes { Canvass, Poll, canvass }
 
 test "a canvass shows who would turn against a ditch, and who would free the stream" {
   var game = game_after(6, ["hole E2 D7"])
@@ -134,6 +136,34 @@ test "an undug home or shop gets the same line on the bed and off it, and the re
     D5: The poll depends on the soil here. Dig a test hole first.
     J2: Opening it would leave 0 for you, 0 against, 37 staying home.
     """
+}
+
+test "a canvass lists those whose reason would change, even if their side wouldn't" {
+  var game = game_after(6, ["next"])
+  young = lot_named("E6")
+  game.order(:hole, young)
+  expect canvass(game, young) == Canvass {
+    poll: Poll { in_favor: 0, against: 16, absent: 21 },
+    changes: [(young, :lost_to_ditch), (lot_named("F6"), :fearful), (lot_named("E7"), :fearful)],
+  }
+}
+
+test "before any digging, no home or shop can be canvassed, and every other lot can" (number: u32) {
+  game = Game(number)
+  for spot in all_spots {
+    if game.town.at(spot).use is :home | :shop {
+      expect canvass(game, spot) fails :soil_unknown
+    } else {
+      expect canvass(game, spot) == Canvass { poll: Poll(game), changes: [] }
+    }
+  }
+}
+
+test "a lot that's open can't be canvassed, whatever stood on it" {
+  var game = Game(6)
+  spot = lot_named(each("E2", "D7", "J3", "C4"))
+  game.order(:open, spot)
+  expect canvass(game, spot) fails :blocked(:already_done(:open))
 }
 
 test "the help lists `canvass` among the free commands" {

@@ -66,34 +66,6 @@ test "a household that only the work flooded is against, and stays home once it'
   expect vote_of(game, fischer) == :stays_home
 }
 
-test "a canvass lists those whose reason would change, even if their side wouldn't" {
-  var game = game_after(6, ["next"])
-  young = lot_named("E6")
-  game.order(:hole, young)
-  expect canvass(game, young) == Canvass {
-    poll: Poll { in_favor: 0, against: 16, absent: 21 },
-    changes: [(young, :lost_to_ditch), (lot_named("F6"), :fearful), (lot_named("E7"), :fearful)],
-  }
-}
-
-test "before any digging, no home or shop can be canvassed, and every other lot can" (number: u32) {
-  game = Game(number)
-  for spot in all_spots {
-    if game.town.at(spot).use is :home | :shop {
-      expect canvass(game, spot) fails :soil_unknown
-    } else {
-      expect canvass(game, spot) == Canvass { poll: Poll(game), changes: [] }
-    }
-  }
-}
-
-test "a lot that's open can't be canvassed, whatever stood on it" {
-  var game = Game(6)
-  spot = lot_named(each("E2", "D7", "J3", "C4"))
-  game.order(:open, spot)
-  expect canvass(game, spot) fails :blocked(:already_done(:open))
-}
-
 fn wins_with(in_favor: Size, against: Size) -> Bool {
   Poll { in_favor, against, absent: 9 }.is_won()
 }
@@ -104,6 +76,112 @@ test wins_with {
   1, 0   => true
   1, 1   => false
   0, 0   => true
+}
+
+test "the poll follows the score after a storm" {
+  var game = game_after(6, ["seal F6 D5 D7"])
+  expect say(edit game, "next").contains("""
+    Damage so far: $75,700, against $89,900 with no work. 15% prevented.
+    Poll: 3 for you, 16 against, 18 staying home.
+    """)
+}
+
+test "`voters` has no heading until someone is listed, and no amounts for a bought household" {
+  var game = Game(6)
+  expect say(edit game, "voters") == "Poll: 0 for you, 0 against, 37 staying home."
+
+  _ = say(edit game, "open A1")
+  expect say(edit game, "voters") == """
+         Household           Vote                            Loss   No work
+      A1 the Ito house       against: lost to a ditch
+    Poll: 0 for you, 1 against, 36 staying home.
+    """
+}
+
+test "`voters` shows who was spared, who was repaid and who got the water" {
+  var game = game_after(6, [
+    "seal F6 D5 D7", "next", "repay B7 B7 F6 E6", "repay F3 K9", "seal F3 E3", "repay F3 E3 D3",
+  ])
+  expect say(edit game, "voters") == """
+         Household           Vote                            Loss   No work
+      I1 the Larsen house    against: still waiting        $2,650    $2,800
+      F2 the Eklund house    against: still waiting        $2,500    $2,800
+      H2 the Nakamura house  against: still waiting        $3,550    $3,850
+      I2 the Ueda house      against: still waiting        $5,200    $5,350
+      D3 the tailor          against: worse off            $6,750    $6,500
+      E3 the laundry         for: better off                   $0    $7,000
+      F3 the pharmacy        for: better off                   $0   $11,500
+      H3 the cinema          against: still waiting        $4,000    $4,250
+      I3 the hotel           against: still waiting        $5,750    $6,000
+      D5 the butcher         for: better off                   $0    $8,500
+      A6 the Greene house    against: worse off            $2,200        $0
+      B6 the Varga house     against: worse off            $5,200    $2,800
+      E6 the Young house     for: better off                   $0    $6,100
+      F6 the Farouk house    for: better off                   $0    $8,350
+      A7 the Baptiste house  against: worse off            $1,450        $0
+      D7 the Okafor house    for: better off                   $0    $8,050
+      E7 the Tran house      against: worse off            $6,250    $4,600
+      F7 the Hale house      against: worse off            $1,600    $1,450
+    Poll: 6 for you, 12 against, 19 staying home.
+    """
+}
+
+test "`voters` shows who was bought, and who fears being next" {
+  var game = game_after(6, ["next", "open E6 D7 J2", "repay E6 D7 F6", "next", "open F6"])
+  expect say(edit game, "voters") == """
+         Household           Vote                            Loss   No work
+      I1 the Larsen house    against: still waiting        $4,700    $4,700
+      D2 the Kaplan house    against: still waiting        $1,750    $1,750
+      F2 the Eklund house    against: still waiting        $2,800    $4,400
+      H2 the Nakamura house  against: still waiting        $6,350    $6,650
+      I2 the Ueda house      against: still waiting        $9,500    $9,650
+      B3 the diner           against: still waiting        $2,500    $2,750
+      D3 the tailor          against: still waiting       $13,000   $13,500
+      E3 the laundry         against: still waiting       $14,000   $14,250
+      F3 the pharmacy        against: still waiting       $20,500   $21,000
+      H3 the cinema          against: still waiting        $7,750    $8,000
+      I3 the hotel           against: still waiting       $10,500   $10,750
+      B5 the bookshop        against: still waiting        $2,750    $3,000
+      D5 the butcher         against: still waiting       $13,750   $14,750
+      H5 the grocery         against: still waiting        $3,250    $3,250
+      I5 the tavern          against: still waiting        $2,750    $2,750
+      B6 the Varga house     against: still waiting        $4,250    $4,550
+      E6 the Young house     against: lost to a ditch
+      F6 the Farouk house    against: lost to a ditch
+      H6 the Lopez house     against: still waiting        $1,450    $1,600
+      D7 the Okafor house    for: freed the stream
+      E7 the Tran house      against: fears being next     $7,550    $7,850
+      F7 the Hale house      against: fears being next     $3,050    $3,200
+    Poll: 1 for you, 21 against, 15 staying home.
+    """
+}
+
+test "`voters` shows only what's been lost since a repayment" {
+  var game = game_after(24, ["next", "repay H1 H3", "next"])
+  expect say(edit game, "voters") == """
+         Household           Vote                            Loss   No work
+      H1 the Hale house      for: better off               $3,550    $7,100
+      E2 the Dubois house    against: still waiting        $1,750    $1,750
+      I2 the Abbott house    against: still waiting        $3,500    $3,500
+      J2 the Singh house     against: still waiting        $1,300    $1,300
+      B3 the cinema          against: still waiting        $2,500    $2,500
+      D3 the toyshop         against: still waiting       $10,500   $10,500
+      E3 the theater         against: still waiting       $14,500   $14,500
+      F3 the florist         against: still waiting        $9,000    $9,000
+      H3 the butcher         for: better off              $10,000   $20,000
+      I3 the tailor          against: still waiting        $8,000    $8,000
+      A5 the barbershop      against: still waiting        $2,750    $2,750
+      B5 the library         against: still waiting        $9,250    $9,250
+      D5 the pharmacy        against: still waiting       $16,000   $16,000
+      E5 the laundry         against: still waiting       $20,500   $20,500
+      H5 the hotel           against: still waiting       $17,250   $17,250
+      I5 the bakery          against: still waiting        $4,250    $4,250
+      D6 the Okafor house    against: still waiting        $9,050    $9,050
+      E6 the Kaplan house    against: still waiting        $6,500    $6,500
+      I6 the Becker house    against: still waiting        $2,050    $2,050
+      D7 the Gallo house     against: still waiting        $3,800    $3,800
+    Poll: 2 for you, 18 against, 21 staying home.
+    """
 }
 
 // A plain model of one household, which is kept from the storms and the orders alone.
