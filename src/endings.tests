@@ -1,7 +1,8 @@
-// Plays whole terms, and checks each poll and the council's verdict.
+// Plays whole terms, and checks each poll, the council's verdict and the last storm's news. Where
+// one ending gives way to the next is checked beside `judgment`, in story.stet.
 import random
 import ./game { Game }
-import ./grid { all_spots }
+import ./grid { Spot, all_spots }
 import ./player { mixed_orders, say }
 
 // Each item has one season's orders, with semicolons between them. Returns all the replies.
@@ -165,6 +166,33 @@ test "the vote is printed below the goal too, and leaves the judgment as it was"
     The vote was 0 for you and 28 against, and you needed two thirds.
     You're dismissed. Your files are stored in the town hall's cellar.
     """
+}
+
+// Plays a term of town 1, in which the sewer is widened and then these lots are opened as money
+// allows. Returns all that's printed.
+fn term_of_opening(spots: [Spot]) -> Text {
+  var game = Game(1), replies = List<Text>()
+  for line in ["widen F4 G4", "next"] { replies.push(say(edit game, line)) }
+  while not game.is_over() {
+    for spot in spots { replies.push(say(edit game, "open {spot}")) }
+    replies.push(say(edit game, "next"))
+  }
+
+  replies.join("\n")
+}
+
+test "the best ending takes the whole bed, and one buried lot is enough to miss it" {
+  upstream = Game(1).town.bed.reversed()
+  whole = term_of_opening(upstream)
+  expect whole.count("For the first time in a century") == 1
+  expect whole.contains("You reopened 16 of the stream's 16 lots.")
+  expect whole.contains("They name the stream after you.")
+
+  all_but_one = term_of_opening(upstream[..15])
+  expect not all_but_one.contains("For the first time in a century")
+  expect all_but_one.contains("You reopened 15 of the stream's 16 lots.")
+  expect all_but_one.contains(" 5 *** ~~~   .   .   .   .   .   . ~~~ ~~~\n")
+  expect all_but_one.contains("You keep the job. But on quiet nights")
 }
 
 test "the last storm lists every damaged lot and every voter, before the council meets" {

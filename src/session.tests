@@ -1,3 +1,4 @@
+// Checks what the session does with any line, and which pages make up its replies.
 import ./player { game_after, say }
 import ./storm_reports { side_effects }
 
@@ -21,33 +22,6 @@ test "looking, mistyping and being refused change nothing" {
     ),
   )
   expect game == Game(1)
-}
-
-// Plays a term of town 1, in which the sewer is widened and then these lots are opened as money
-// allows. Returns all that's printed.
-fn term_of_opening(spots: [Spot]) -> Text {
-  var game = Game(1), replies = List<Text>()
-  for line in ["widen F4 G4", "next"] { replies.push(say(edit game, line)) }
-  while not game.is_over() {
-    for spot in spots { replies.push(say(edit game, "open {spot}")) }
-    replies.push(say(edit game, "next"))
-  }
-
-  replies.join("\n")
-}
-
-test "the best ending takes the whole bed, and one buried lot is enough to miss it" {
-  upstream = Game(1).town.bed.reversed()
-  whole = term_of_opening(upstream)
-  expect whole.count("For the first time in a century") == 1
-  expect whole.contains("You reopened 16 of the stream's 16 lots.")
-  expect whole.contains("They name the stream after you.")
-
-  all_but_one = term_of_opening(upstream[..15])
-  expect not all_but_one.contains("For the first time in a century")
-  expect all_but_one.contains("You reopened 15 of the stream's 16 lots.")
-  expect all_but_one.contains(" 5 *** ~~~   .   .   .   .   .   . ~~~ ~~~\n")
-  expect all_but_one.contains("You keep the job. But on quiet nights")
 }
 
 test "the score after a storm sets the damage so far against the idle town's" {

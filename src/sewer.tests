@@ -11,6 +11,14 @@ fn about_sewer(reply: Str) -> List<Text> {
   reply.lines().filter(line => line.contains("sewer")).map(line => "{line}")
 }
 
+test "the sewer's line names its bottlenecks, until they're widened" {
+  var game = Game(1)
+  expect about_sewer(say(edit game, "report"))
+    == ["The Main Street sewer backed up behind narrow pipe at F4 G4."]
+  _ = say(edit game, "widen F4 G4")
+  expect about_sewer(say(edit game, "next")) == []
+}
+
 test "a wide sewer that floods shops is reported after the damage lines" {
   var game = game_after(23, ["widen G4 H4", "next"])
   expect say(edit game, "next").contains("""
@@ -47,13 +55,17 @@ test "the sewer isn't mentioned if only a shop's own drain ran backward" {
   expect about_sewer(report) == []
 }
 
+// The least depth that rounds to 70 cm, in micrometers. It's written apart from the code's number,
+// so that a slip in either one is caught.
+const backed_up_mark = 695_000
+
 // What should be said of the sewer in the latest storm, which fell on this town. The shops are
 // counted from the damage lines that `report` prints.
 fn expected_of_sewer(edit game: Game, town: Town) -> List<Text> {
   bottlenecks = all_spots.filter(spot => {
     spot.row == 3
       and town.at(spot).drain == :narrow
-      and game.latest.marks.peak(:pipe, spot) >= 695_000
+      and game.latest.marks.peak(:pipe, spot) >= backed_up_mark
   })
 
   if not bottlenecks.is_empty() {

@@ -150,15 +150,6 @@ test "a seal's report names who was spared, and who got the water" {
   expect lines.any(line => line.ends_with("WETTER"))
 }
 
-test "the sewer's report names its bottlenecks, until they're widened" {
-  var game = Game(1)
-  expect pipe_report(game.latest)
-    == ["The Main Street sewer backed up behind narrow pipe at F4 G4."]
-  for name in ["F4", "G4"] { game.order(:widen, lot_named(name)) }
-  game.end_season()
-  expect pipe_report(game.latest).is_empty()
-}
-
 test savings {
   0     => "This season's work made no difference to this storm's damage."
   1200  => "This season's work saved $1,200 in this storm."
