@@ -39,21 +39,6 @@ test "each of several holes is read on its own lot" {
     """
 }
 
-test "`holes` and `look` tell the true level and crest after a storm" (number: u32, spot: Spot) {
-  var game = Game(number)
-  expect say(edit game, "holes") == "You haven't dug any test holes. Try `hole J4`."
-  _ = say(edit game, "hole {spot}")
-  _ = say(edit game, "next")
-  ground = 70 + spot.index()
-  peak = game.latest.marks.peaks[ground]
-  expect peak >= game.water.tanks[ground].depth()
-
-  crest = level_in_words(game, spot, game.water.tanks[ground].floor + peak)
-  reading = "{true_reading(game, spot)}. Last season's high was {crest}."
-  expect say(edit game, "holes") == "{spot} {game.town.at(spot).soil.name.pad_end(6)} {reading}"
-  expect say(edit game, "look {spot}").lines().has("  {reading}")
-}
-
 test "a hole's crest is no lower than the water stood when the season began" {
   var game = game_after(8, ["next"])
   expect say(edit game, "hole J5").ends_with("Water stands 196 cm down.")
@@ -85,6 +70,8 @@ test "in a drawn game, each hole tells its level and its season's high, risen or
 ) {
   set_time_limit(120s)
   var game = Game(number), rng = random.new(number)
+  expect say(edit game, "holes") == "You haven't dug any test holes. Try `hole J4`."
+
   for _ in 0..4 {
     for spot in rng.sample(all_spots, 5) { _ = say(edit game, "hole {spot}") }
     for order in mixed_orders(edit rng) { _ = say(edit game, order.line()) }

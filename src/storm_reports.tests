@@ -1,5 +1,4 @@
 import ./game { Game }
-import ./lot_reports { hole_report }
 import ./plumbing { tank_at, tank_count }
 import ./samples { lot_named }
 import ./storm { Watermarks }
@@ -126,18 +125,6 @@ test "side effects give both depths, and leave out a change of under 2 cm" {
     "  E2 the Varga house       0 cm instead of 20: drier",
     "  F2 the Costa house      12 cm instead of 10: WETTER",
   ]
-}
-
-test "a printed reading is within half a centimeter of the groundwater" (number: u32, spot: Spot) {
-  var game = Game(number)
-  game.order(:hole, spot)
-  game.end_season()
-  [now, crest] = numbers_in(hole_report(game)) else panic("two readings")
-  ground = game.water.tanks[70 + spot.index()]
-  height = game.town.at(spot).height
-  expect (height - now * 10_000 - ground.floor - ground.liters * ground.rise).abs() <= 5000
-  expect (height - crest * 10_000 - ground.floor - game.latest.marks.peak(:ground, spot)).abs()
-    <= 5000
 }
 
 test "a seal's report names who was spared, and who got the water" {

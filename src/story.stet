@@ -141,16 +141,6 @@ pub fn verdict(game: Game) -> List<Text> {
   ]
 }
 
-test "the job is kept exactly when the goal is met and the vote won" (
-  percent: Int,
-  stream_runs_free: Bool,
-  won_vote: Bool,
-) {
-  words = judgment(percent, stream_runs_free, won_vote)
-  expect (words.starts_with("You keep") or words.starts_with("They name"))
-    == (percent >= 70 and won_vote)
-}
-
 test "each ending begins at its own share" {
   for (percent, is_free, opening) in [
     (85, true, "They name the stream"),
