@@ -166,13 +166,6 @@ test "a lot that's open can't be canvassed, whatever stood on it" {
   expect canvass(game, spot) fails :blocked(:already_done(:open))
 }
 
-test "the help lists `canvass` among the free commands" {
-  var game = Game(6)
-  help = say(edit game, "help")
-  (_, some(free)) = help.cut_text("These are free:") else panic("the help has that heading")
-  expect free.contains("\n  canvass  gives the poll")
-}
-
 // Plays two seasons with orders on drawn lots, and leaves enough money to open any one more.
 fn drawn_game(number: u32) -> Game {
   var game = Game(number), rng = random.new(number)

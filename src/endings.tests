@@ -168,6 +168,98 @@ test "the vote is printed below the goal too, and leaves the judgment as it was"
     """
 }
 
+test "freeing the whole stream keeps the job below 85%, without the best ending" {
+  output = play_term(1, [
+    "open J5",
+    "open I5",
+    "open I4; open I3",
+    "open H3; open G3",
+    "open F3",
+    "open F2; open E2",
+    "open D2; open D3",
+    "open C3; open B3",
+    "open B4",
+    "open B5; open A5",
+    "",
+    "",
+  ])
+  expect ending_of(output) == """
+    You reopened 16 of the stream's 16 lots.
+    You prevented 82% of the damage, and the goal was 70%.
+    The vote was 27 for you and 1 against, and you needed two thirds.
+    You keep the job. Children are already damming the stream with stones.
+    """
+}
+
+test "freeing the whole stream from the hills down can come too late" {
+  output = play_term(3, [
+    "open A5",
+    "open B5",
+    "open B4; open B3",
+    "open B2; open C2",
+    "open D2",
+    "open D3; open E3",
+    "open F3",
+    "open F2; open G2",
+    "open H2; open I2",
+    "open J2",
+    "",
+    "",
+  ])
+  expect ending_of(output) == """
+    You reopened 15 of the stream's 15 lots.
+    You prevented 64% of the damage, and the goal was 70%.
+    The vote was 23 for you and 7 against, and you needed two thirds.
+    The stream is free, but too late for too many. Your successor gets the credit.
+    """
+}
+
+test "sealing cellars can prevent half of the damage, and still lose the job" {
+  output = play_term(2, [
+    "seal F5; seal F3; seal H3",
+    "seal E3; seal A5; seal D3",
+    "seal D5; seal I3; seal D2",
+    "seal B5; seal B6; seal I2",
+    "seal B3; seal A3; seal A6; seal E2",
+    "seal A2; seal B1; seal I1; seal H2",
+    "",
+    "",
+    "",
+    "",
+    "",
+    "",
+  ])
+  expect ending_of(output) == """
+    You reopened 0 of the stream's 16 lots.
+    You prevented 55% of the damage, and the goal was 70%.
+    The vote was 12 for you and 20 against, and you needed two thirds.
+    The council thanks you for your efforts, and advertises the post.
+    """
+}
+
+test "a chief whose one ditch makes the floods worse is dismissed" {
+  output = play_term(3, [
+    "open I4",
+    "",
+    "",
+    "",
+    "",
+    "",
+    "",
+    "",
+    "",
+    "",
+    "",
+    "",
+  ])
+  expect ending_of(output) == """
+    You reopened 0 of the stream's 15 lots.
+    You prevented -17% of the damage, and the goal was 70%.
+    The vote was 0 for you and 31 against, and you needed two thirds.
+    You're dismissed. The town would have been drier with no chief at all.
+    """
+}
+
 // Plays a term of town 1, in which the sewer is widened and then these lots are opened as money
 // allows. Returns all that's printed.
 fn term_of_opening(spots: [Spot]) -> Text {

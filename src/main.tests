@@ -70,8 +70,11 @@ test "every command's output fits in 80 columns" with scenarios {
 test "a town is chosen if none is named, and a bad number is refused" with scenarios {
   with_tool(() => {
     expect run_command("").stdout.starts_with("THE RIVER UNDER MAIN STREET")
-    expect run_command("--town x").exit_code == 2
-    expect run_command("--town 4294967296").exit_code == 2
+    for number in ["x", "4294967296"] {
+      result = run_command("--town {number}")
+      expect result.exit_code == 2 and result.stdout == "" and result.stderr.contains("--town")
+    }
+
     expect run_command("--help").stdout.contains("--town")
   })
 }

@@ -19,21 +19,6 @@ test charge_for {
   "open B3"  => 45_000  // a shop
 }
 
-test "the help lists each price beside its job" {
-  var game = Game(1)
-  help = say(edit game, "help").words().list().join(" ")
-  expect help.contains(
-    each(
-      "hole $2,000 Shows",
-      "seal $18,000 Keeps",
-      "pump $12,000 Lifts",
-      "drain $12,000 Takes",
-      "widen $25,000 Replaces",
-      "$20,000 for open ground, $35,000 for a home, $35,000 to bridge a street, $45,000 for a shop",
-    )
-  )
-}
-
 test "`look` offers just the jobs that are accepted, at what they then cost" (
   number: u32,
   spot: Spot,

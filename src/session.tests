@@ -77,11 +77,143 @@ test "`map`, `water` and `report` each show their own page, and the report every
   expect story.status(game) == "[Season 1 of 12, $60,000 to spend] Your orders?"
 }
 
-test "the help explains `repay` and `voters`, and warns of the neighbors' votes" {
-  help = story.help().join(" ").words().list().join(" ")
-  expect help.contains("repay Pays a standing home or shop its whole loss")
-  expect help.contains("voters lists who's for you")
-  expect help.contains(
-    "Razing a building off the bed loses its vote, and its neighbors' votes too."
-  )
+test "the help gives every command, and each job's price" {
+  var game = Game(1)
+  expect say(edit game, each("help", "?")) == """
+    Work is done at once. Name one lot or several, as in `hole J2 J3`.
+      hole   $2,000  Shows the soil and the water level. Gravel is the old bed,
+                     silt lies beside it, and clay is farther off.
+      seal  $18,000  Keeps out groundwater to 90 cm, and closes the floor drain.
+                     The water has to go somewhere else.
+      pump  $12,000  Lifts a cellar's water into a channel next door, or the lot's
+                     own drain. With neither, it runs off toward the neighbors.
+      drain $12,000  Takes a lot's water to a drain, a channel or the river beside
+                     it. When the pipes are full, it runs backward.
+      widen $25,000  Replaces a narrow drain. The water hurries on to the next one.
+      open           Buys a lot and digs a channel: $20,000 for open ground,
+                     $35,000 for a home, $35,000 to bridge a street, $45,000 for
+                     a shop. It's deep on the old bed and a mere ditch elsewhere,
+                     and only a pond until it joins up with the river.
+                     Razing a building off the bed loses its vote, and its
+                     neighbors' votes too.
+      repay          Pays a standing home or shop its whole loss: its damage in
+                     your term, less what you've repaid. `look` gives the cost.
+    These are free:
+      next     ends the season, and brings its storm. Unspent money carries over.
+      look C3  describes a lot.          map     draws the town.
+      water    maps the last storm.      report  lists all its damage.
+      holes    reads your test holes.    quit    ends the game, which isn't saved.
+      voters   lists who's for you and against you, and why.
+      canvass  gives the poll as it would stand if you opened a lot now, as in
+               `canvass E2`. A home or a shop needs a test hole first.
+    """
+}
+
+test "an empty line gets no answer, and each mistake gets its own" {
+  var game = Game(1)
+  for (line, expected) in [
+    ("", ""),
+    ("dig B2", "That isn't a command. `help` lists them."),
+    ("map now", "That command takes nothing after it."),
+    ("hole J4 J8", "Lots are named from A1 to J7. Nothing was done."),
+  ] {
+    expect say(edit game, line) == expected
+  }
+}
+
+test "two seasons of every job, and what `look`, `map`, `water` and `holes` then show" {
+  var game = Game(1)
+  expect say(edit game, "SEAL f3, f3") == """
+    F3: You seal the cellar of the toyshop.
+    F3: It's already sealed.
+    """
+
+  expect say(edit game, "pump F3 F3 A1") == """
+    F3: You put a pump in the toyshop.
+    F3: It already has a pump.
+    A1: There's no cellar here.
+    """
+
+  expect say(edit game, "drain F3 F3 A2") == """
+    F3: You lay a narrow drain.
+    F3: There's already a drain here.
+    A2: A drain needs another drain, a channel or the river beside it.
+    """
+
+  expect say(edit game, "widen A2 A4") == """
+    A2: There's no drain here to widen.
+    A4: This drain is already wide.
+    """
+
+  expect say(edit game, "hole F3 F3") == """
+    F3: River gravel! This is the old bed. Water stands 226 cm down.
+    F3: There's already a test hole here.
+    """
+
+  _ = say(edit game, "next")
+  expect say(edit game, "buy J5")
+    == "J5: You dig through the laundry, and the old bed sees daylight."
+  expect say(edit game, "drain J5") == "J5: A channel needs no drain."
+  expect say(edit game, "widen F3 F3") == """
+    F3: You widen the drain.
+    F3: This drain is already wide.
+    """
+
+  expect say(edit game, "f3 J5") == """
+    F3: the toyshop, 401 cm above the river.
+      The cellar is 191 cm deep. It's sealed. It has a pump.
+      A wide drain runs here.
+      River gravel! This is the old bed.
+      Water stands 227 cm down. Last season's high was 150 cm down.
+      Possible: open $45,000
+    J5: open channel, where there was the laundry, 327 cm above the river.
+      River gravel! This is the old bed.
+      The last storm left 24 cm of water here.
+      Possible: hole $2,000
+    """
+
+  expect say(edit game, "look A1 C4") == """
+    A1: an orchard, 522 cm above the river.
+      Nobody has dug here.
+      Possible: hole $2,000, open $20,000
+    C4: Main Street, 451 cm above the river.
+      A wide drain runs here.
+      Nobody has dug here.
+      Possible: hole $2,000, open $35,000
+    """
+
+  expect say(edit game, "map") == """
+          A      B      C      D      E      F      G      H      I      J
+     1   . .   home    |+|   HOME   HOME   HOME    |+|   home   home   home   ~ ~
+                       | |                         | |                        ~ ~
+     2  home   HOME    |+|   HOME   HOME   HOME    |+|   HOME   HOME   home   ~t~
+                       | |                         | |                        ~h~
+     3  shop   SHOP    |+|    . .   SHOP  [shop]   |+|   SHOP    . .   SHOP   ~e~
+                       | |                 BED^#   | |                        ~ ~
+     4 ===#======#======#======#======#======+======+======#======#======#=== ~r~
+                                                                              ~i~
+     5  SHOP   SHOP    |+|    . .   SHOP   SHOP    |+|   SHOP   SHOP  ~~~~~~~ ~v~
+                       | |                         | |                  BED   ~e~
+     6  home   HOME    |+|   home    . .   home    |+|   home   home   home   ~r~
+                       | |                         | |                        ~ ~
+     7  home   home    |+|   home   home   home    |+|   home    . .   home   ~ ~
+                       | |                         | |                        ~ ~
+       CAPITALS flooded last storm   [sealed]   ^ pump   + narrow drain   # wide
+       === Main Street   . . open ground   ~~~ channel   BED silt clay: soil found
+    """
+
+  expect say(edit game, "water") == """
+         Water in cellars (cm)                        Water on the surface (cm)
+         A   B   C   D   E   F   G   H   I   J        A  B  C  D  E  F  G  H  I  J
+     1       .   |   4  18  39   |   .   .   .     1  .  .  .  .  .  .  .  .  .  .
+     2   .   6   |  26  25  32   |  19  17   .     2  .  .  .  .  .  .  .  .  .  4
+     3   .  19   |      40   .   |  22       8     3  .  .  .  .  .  .  .  .  .  .
+     4========================================     4  .  .  3  3  3  4  4  4  3  5
+     5   4  18   |      35  15   |   2   7  24     5  .  .  .  .  .  3  .  .  .  3
+     6   .  11   |   .       .   |   .   .   .     6  .  .  .  .  .  .  .  .  .  .
+     7   .   .   |   .   .   .   |   .       .     7  .  .  .  .  .  .  .  .  .  3
+    """
+
+  expect say(edit game, "holes")
+    == "F3 gravel Water stands 227 cm down. Last season's high was 150 cm down."
 }
