@@ -6,7 +6,7 @@ import ./lot_reports { hole_reading, hole_report, lot_report, soil_finding }
 import ./maps { town_map, water_maps }
 import ./money { dollars }
 import ./refusals { refusal_line }
-import ./storm_reports { damage_report, lists_all_damage, pipe_report, rain_account }
+import ./storm_reports { damage_report, lists_all_damage, rain_account }
 import ./story
 import ./vote_reports { canvass_report, lists_all_votes, voter_report }
 import ./works { Job }
@@ -82,11 +82,7 @@ fn show(game: Game, view: View) -> List<Text> {
   match view {
     :map => town_map(game)
     :water => water_maps(latest)
-    :report => {
-      damage_report(latest, latest.town.lots.size)
-        + pipe_report(latest)
-        + rain_account(latest.account)
-    }
+    :report => damage_report(latest, :every_lot) + rain_account(latest.account)
     :holes => hole_report(game)
     :voters => voter_report(game)
     :help => story.help()

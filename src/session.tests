@@ -55,7 +55,7 @@ test "each storm is the one forecast, and its news is of the town with the work 
   without = game.latest_without_work else panic("a drain was widened")
   for part in [
     water_maps(latest),
-    damage_report(latest, 5),
+    damage_report(latest, :worst_lots),
     side_effects(latest, without),
     rain_account(latest.account),
     town_map(game),
@@ -70,7 +70,7 @@ test "`map`, `water` and `report` each show their own page, and the report every
   (line, page) = each(
     ("map", town_map(game)),
     ("water", water_maps(latest)),
-    ("report", damage_report(latest, 70) + pipe_report(latest) + rain_account(latest.account)),
+    ("report", damage_report(latest, :every_lot) + rain_account(latest.account)),
   )
 
   expect say(edit game, line) == page.join("\n")

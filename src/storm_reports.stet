@@ -5,6 +5,7 @@ import ./money { dollars }
 import ./plumbing { Layer }
 import ./town { main_street_row }
 
+const worst_lots_shown = 5
 const backed_up_pipe = 70  // centimeters of water, which is enough to reach the lowest cellars
 const noticeable = 2       // centimeters
 
@@ -38,9 +39,12 @@ pub spec fn lists_all_damage(lines: [Text], flood: Flood) -> Bool {
   }
 }
 
-// Lists at most `most` of the damaged lots, worst first.
-pub fn damage_report(flood: Flood, most: Size) -> List<Text> {
-  claim if most >= 70 { lists_all_damage(result, flood) }
+// How many of the damaged lots a report lists.
+pub type Listing = worst_lots | every_lot
+
+// The total, and then the damaged lots, worst first.
+fn damage_lines(flood: Flood, listing: Listing) -> List<Text> {
+  claim if listing == :every_lot { lists_all_damage(result, flood) }
 
   victims = flood.victims()
   if victims.is_empty() { return ["No damage. Not one cellar is wet."] }
@@ -48,9 +52,14 @@ pub fn damage_report(flood: Flood, most: Size) -> List<Text> {
     "Damage: {dollars(flood.damage())} on {victims.size.with_noun("lot", "lots")}.",
   ]
 
-  lines += victims.first_items(most).map(spot => damage_line(flood, spot))
-  if victims.size > most {
-    lines.push("  and {victims.size - most} more. `report` lists them all.")
+  shown = match listing {
+    :worst_lots => victims.first_items(worst_lots_shown)
+    :every_lot => victims[..]
+  }
+
+  lines += shown.map(spot => damage_line(flood, spot))
+  if victims.size > shown.size {
+    lines.push("  and {victims.size - shown.size} more. `report` lists them all.")
   }
 
   lines
@@ -65,13 +74,12 @@ fn took_sewer_water(flood: Flood, spot: Spot) -> Bool {
 // Names the narrow pipe that backed up, or else counts the shops that the sewer flooded. Only Main
 // Street's lengths are named. The side streets fill up behind those, and widening a side street
 // wouldn't help.
-pub fn pipe_report(flood: Flood) -> List<Text> {
-  // The sewer never damages a shop without a word, and never gets more than one line.
-  claim result.size <= 1
+fn sewer_line(flood: Flood) -> Text? {
+  // The sewer never damages a shop without a word.
   claim every spot: Spot {
     lot = flood.town.at(spot)
     if lot.use == :shop and lot.drain is none and flood.damage_at(spot) > 0 {
-      if flood.marks.main_source(spot) == :pipe { result.size == 1 }
+      if flood.marks.main_source(spot) == :pipe { result is not none }
     }
   }
 
@@ -79,12 +87,22 @@ pub fn pipe_report(flood: Flood) -> List<Text> {
     .filter(spot => spot.row == main_street_row and flood.town.at(spot).drain == :narrow)
     .filter(spot => centimeters(flood.marks.peak(:pipe, spot)) >= backed_up_pipe)
   if not full.is_empty() {
-    return ["The Main Street sewer backed up behind narrow pipe at {spot_list(full)}."]
+    return "The Main Street sewer backed up behind narrow pipe at {spot_list(full)}."
   }
 
   shops = flood.victims().count(spot => took_sewer_water(flood, spot))
-  if shops == 0 { return [] }
-  ["The Main Street sewer backed up into {shops.with_noun("shop", "shops")}."]
+  if shops == 0 { return none }
+  "The Main Street sewer backed up into {shops.with_noun("shop", "shops")}."
+}
+
+// The damage, followed by the sewer's line if there is one.
+pub fn damage_report(flood: Flood, listing: Listing) -> List<Text> {
+  claim if listing == :every_lot { lists_all_damage(result, flood) }
+  claim if sewer_line(flood) is some(line) { result.last() == line }
+
+  var lines = damage_lines(flood, listing)
+  if sewer_line(flood) is some(line) { lines.push(line) }
+  lines
 }
 
 pub fn rain_account(account: Account) -> List<Text> {

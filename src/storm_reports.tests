@@ -35,7 +35,7 @@ test "each part of the account is printed under its own name" {
 }
 
 test "the listed damages add up to the total, worst first" (number: u32) {
-  lines = damage_report(Game(number).latest, 70)
+  lines = damage_lines(Game(number).latest, :every_lot)
   costs = lines[1..].map(line => numbers_in([line])[1])
   expect costs.reversed().is_sorted()
   expect numbers_in(lines[..1]) == [costs.sum(), costs.size]
@@ -48,7 +48,7 @@ fn dry_flood() -> Flood {
 
 test "the report gives each lot's depth, its cost and how the water came in" {
   var flood = dry_flood()
-  expect damage_report(flood, 70) == ["No damage. Not one cellar is wet."]
+  expect damage_report(flood, :every_lot) == ["No damage. Not one cellar is wet."]
 
   marks: List<(Str, Layer, Layer?, Int)> = [
     ("F3", :cellar, :pipe, 400_000),
@@ -69,7 +69,7 @@ test "the report gives each lot's depth, its cost and how the water came in" {
     if name == "F2" { flood.town.at(spot).is_sealed = true }
   }
 
-  expect damage_report(flood, 70) == [
+  expect damage_report(flood, :every_lot) == [
     "Damage: $30,300 on 6 lots.",
     "  F3 the toyshop          40 cm up the floor drain  $12,000",
     "  E3 the tailor           30 cm down the steps       $9,500",
@@ -77,9 +77,11 @@ test "the report gives each lot's depth, its cost and how the water came in" {
     "  F2 the Costa house      10 cm over the seal        $2,500",
     "  E2 the Varga house       2 cm left from before     $1,300",
     "  A4 Main Street          10 cm over the road        $1,000",
+    "The Main Street sewer backed up into 1 shop.",
   ]
 
-  expect damage_report(flood, 2)[3..] == ["  and 4 more. `report` lists them all."]
+  expect damage_report(flood, :worst_lots)[6..]
+    == ["  and 1 more. `report` lists them all.", "The Main Street sewer backed up into 1 shop."]
 }
 
 test "seepage that comes after the high-water mark isn't blamed for it" {
@@ -87,7 +89,7 @@ test "seepage that comes after the high-water mark isn't blamed for it" {
   for _ in 0..2 { game.end_season() }
 
   // This shop is on clay, and no groundwater reaches it until the sewer has fallen again.
-  expect damage_report(game.latest, 70)
+  expect damage_report(game.latest, :every_lot)
     .has("  H5 the grocery           5 cm up the floor drain   $3,250")
 }
 

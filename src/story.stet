@@ -2,13 +2,11 @@
 import ./game { Game, allowance, goal_percent }
 import ./maps { bed_map, town_map, water_maps }
 import ./money { dollars }
-import ./storm_reports { damage_report, lists_all_damage, pipe_report, rain_account, side_effects }
+import ./storm_reports { Listing, damage_report, lists_all_damage, rain_account, side_effects }
 import ./vote_reports { lists_all_votes, poll_line, voter_report }
 import ./votes { Poll }
 import ./weather { season_name, storm_in, term_seasons }
 import ./works { Job, price }
-
-const worst_lots_shown = 5
 
 fn lines_of(text: Str) -> List<Text> { text.lines().map(line => "{line}") }
 
@@ -31,8 +29,7 @@ pub fn briefing(game: Game) -> List<Text> {
     + heading("The storm before you came")
     + water_maps(game.latest)
     + [""]
-    + damage_report(game.latest, worst_lots_shown)
-    + pipe_report(game.latest)
+    + damage_report(game.latest, :worst_lots)
     + season_opening(game)
     + ["", "Try `hole J4` to look for the stream, `next` to face the storm, or `help`."]
 }
@@ -87,10 +84,10 @@ pub fn storm_news(game: Game) -> List<Text> {
   claim if game.is_over() { lists_all_votes(result, game) }
 
   latest = game.latest
-  lots_shown = if game.is_over() { latest.town.lots.size } else { worst_lots_shown }
+  listing: Listing = if game.is_over() { :every_lot } else { :worst_lots }
   votes: List<Text> = if game.is_over() { voter_report(game) } else { [poll_line(Poll(game))] }
   var lines = heading("{latest.storm.millimeters} mm falls in {latest.storm.kind.label}")
-  lines += water_maps(latest) + [""] + damage_report(latest, lots_shown) + pipe_report(latest)
+  lines += water_maps(latest) + [""] + damage_report(latest, listing)
   if game.latest_without_work is some(without) { lines += [""] + side_effects(latest, without) }
   prove if game.is_over() { lists_all_damage(lines, latest) }
   prove if game.is_over() { lists_all_votes(votes, game) }
