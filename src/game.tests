@@ -122,7 +122,7 @@ test percent_for {
 
 test "the score and the verdict print the share as it is, even if it's a loss" {
   game = Game { ..Game(1), season: 12, damage: 1250, idle_damage: 1000 }
-  expect story.storm_news(game)
+  expect story.last_storm_news(game)
     .has("Damage so far: $1,250, against $1,000 with no work. 25% worse.")
   expect story.verdict(game).has("You prevented -25% of the damage, and the goal was 70%.")
 }
@@ -174,6 +174,7 @@ test "nothing that's printed depends on the bed or on undug soil" (number: u32, 
   if edit twin.latest_without_work is some(flood) { swap_secrets(edit flood.town, other) }
   expect story.briefing(game) == story.briefing(twin)
   expect story.storm_news(game) == story.storm_news(twin)
+  expect story.last_storm_news(game) == story.last_storm_news(twin)
 
   everywhere = all_spots.map(each => "{each}").join(" ")
   orders =

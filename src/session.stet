@@ -131,12 +131,11 @@ pub fn respond(edit game: Game, line: Str) -> Reply {
     :quit => return Reply { lines: ["You hand in your boots."], is_last: true }
     :next => {
       game.end_season()
-      news = story.storm_news(game)
       if game.is_over() {
-        return Reply { lines: news + story.verdict(game), is_last: true }
+        return Reply { lines: story.last_storm_news(game) + story.verdict(game), is_last: true }
       }
 
-      news + story.season_opening(game)
+      story.storm_news(game) + story.season_opening(game)
     }
   }
 

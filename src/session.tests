@@ -150,7 +150,33 @@ test "two seasons of every job, and what `look`, `map`, `water` and `holes` then
     F3: There's already a test hole here.
     """
 
-  _ = say(edit game, "next")
+  expect say(edit game, "next").contains("""
+    Damage: $110,050 on 21 lots.
+      E3 the tailor           40 cm up the floor drain  $12,000
+      E5 the theater          35 cm up the floor drain  $10,750
+      J5 the laundry          24 cm through the walls    $8,000
+      H3 the pharmacy         22 cm through the walls    $7,500
+      F1 the Baptiste house   39 cm through the walls    $6,850
+      and 16 more. `report` lists them all.
+    The Main Street sewer backed up behind narrow pipe at F4 G4.
+
+    This season's work saved $8,450 in this storm.
+      F3 the toyshop           0 cm instead of 46: drier
+      I2 the Abbott house     17 cm instead of 22: drier
+      H3 the pharmacy         22 cm instead of 27: drier
+      and 4 more that got drier
+      F2 the Costa house      32 cm instead of 23: WETTER
+      E1 the Singh house      18 cm instead of 11: WETTER
+      F1 the Baptiste house   39 cm instead of 32: WETTER
+      and 8 more that got wetter
+
+    Of 9,100,000 liters of rain, 8,339,005 were carried out of town,
+    506,091 evaporated, and 254,904 are stored in the valley.
+
+    Damage so far: $110,050, against $118,500 with no work. 7% prevented.
+    Poll: 1 for you, 21 against, 20 staying home.
+    """)
+
   expect say(edit game, "buy J5")
     == "J5: You dig through the laundry, and the old bed sees daylight."
   expect say(edit game, "drain J5") == "J5: A channel needs no drain."

@@ -78,20 +78,30 @@ pub fn status(game: Game) -> Text {
   "[Season {game.season + 1} of {term_seasons}, {dollars(game.money)} to spend] Your orders?"
 }
 
-// The last storm is told in full, since it's then too late to ask for `report` or `voters`.
-pub fn storm_news(game: Game) -> List<Text> {
-  claim if game.is_over() { lists_all_damage(result, game.latest) }
-  claim if game.is_over() { lists_all_votes(result, game) }
+// What every storm's news tells, up to the score.
+fn storm_and_score(game: Game, listing: Listing) -> List<Text> {
+  claim if listing == :every_lot { lists_all_damage(result, game.latest) }
 
   latest = game.latest
-  listing: Listing = if game.is_over() { :every_lot } else { :worst_lots }
-  votes: List<Text> = if game.is_over() { voter_report(game) } else { [poll_line(Poll(game))] }
   var lines = heading("{latest.storm.millimeters} mm falls in {latest.storm.kind.label}")
   lines += water_maps(latest) + [""] + damage_report(latest, listing)
   if game.latest_without_work is some(without) { lines += [""] + side_effects(latest, without) }
-  prove if game.is_over() { lists_all_damage(lines, latest) }
-  prove if game.is_over() { lists_all_votes(votes, game) }
-  lines + [""] + rain_account(latest.account) + ["", score(game)] + votes
+  prove if listing == :every_lot { lists_all_damage(lines, latest) }
+  lines + [""] + rain_account(latest.account) + ["", score(game)]
+}
+
+pub fn storm_news(game: Game) -> List<Text> {
+  storm_and_score(game, :worst_lots) + [poll_line(Poll(game))]
+}
+
+// The last storm is told in full, since it's then too late to ask for `report` or `voters`.
+pub fn last_storm_news(game: Game) -> List<Text> {
+  claim lists_all_damage(result, game.latest)
+  claim lists_all_votes(result, game)
+
+  votes = voter_report(game)
+  prove lists_all_votes(votes, game)
+  storm_and_score(game, :every_lot) + votes
 }
 
 fn score(game: Game) -> Text {
