@@ -23,14 +23,16 @@ pub type Game {
   pub readonly water: Basin,
   pub readonly latest: Flood,
 
-  // The latest storm as it would have gone without that season's work, if there was any.
-  pub readonly latest_without_work: Flood? = none,
+  // The latest storm as it would have gone without that season's work, if there was any. All the
+  // earlier work is still there, so this is only for showing what the new work changed.
+  pub readonly latest_without_new_work: Flood? = none,
 
-  // The same town goes through the same storms with nothing done, as the player's yardstick.
-  idle_town: Town,
-  idle_water: Basin,
+  // The same town goes through the same storms with no work ever done. The share prevented and the
+  // votes are measured against it.
+  no_work_town: Town,
+  no_work_water: Basin,
   pub readonly damage: Dollars = 0,
-  pub readonly idle_damage: Dollars = 0,
+  pub readonly no_work_damage: Dollars = 0,
 
   // These aren't part of the lots, since a change to a lot counts as work.
   pub readonly ledgers: [Ledger; spot_count] = [Ledger(); spot_count],
@@ -38,25 +40,25 @@ pub type Game {
 
 pub fn Game.new(number: u32) -> Game {
   claim result.town == found(number) and result.season == 0 and result.money == 60_000
-  claim result.idle_town == result.town and result.idle_water == result.water
-  claim result.damage == 0 and result.idle_damage == 0
+  claim result.no_work_town == result.town and result.no_work_water == result.water
+  claim result.damage == 0 and result.no_work_damage == 0
   claim every ledger in result.ledgers {
-    ledger.damage == 0 and ledger.yardstick == 0 and ledger.repaid == 0
+    ledger.damage == 0 and ledger.no_work_damage == 0 and ledger.repaid == 0
   }
 
   town = found(number)
   var water = new_basin(town)
   latest = Flood(edit water, town, storm_before_term)
-  Game { number, town, water, latest, idle_town: town, idle_water: water }
+  Game { number, town, water, latest, no_work_town: town, no_work_water: water }
 }
 
 pub fn Game.is_over(self) -> Bool { @season == term_seasons }
 
-// The idle town still has every home and shop that stood at the start, even those that were bought.
+// The no-work town still has every home and shop that stood at the start, even those since bought.
 pub fn Game.is_household(self, spot: Spot) -> Bool {
-  claim result == (@idle_town.at(spot).use is :home | :shop)
+  claim result == (@no_work_town.at(spot).use is :home | :shop)
 
-  @idle_town.at(spot).has_cellar()
+  @no_work_town.at(spot).has_cellar()
 }
 
 pub fn Game.households(self) -> List<Spot> {
@@ -130,7 +132,7 @@ pub fn Game.repay(edit self, spot: Spot) -> Dollars {
   claim every other: Spot {
     before = (old self).ledger(other)
     @ledger(other).damage == before.damage
-      and @ledger(other).yardstick == before.yardstick
+      and @ledger(other).no_work_damage == before.no_work_damage
       and @ledger(other).repaid == before.repaid + if succeeds and other == spot { loss } else { 0 }
   }
 
@@ -188,19 +190,19 @@ fn after_season(water: Basin, town: Town, storm: Storm) -> (Basin, Flood) {
   (after, flood)
 }
 
-fn record_storm(edit ledgers: [Ledger; spot_count], flood: Flood, idle_flood: Flood) {
+fn record_storm(edit ledgers: [Ledger; spot_count], flood: Flood, no_work_flood: Flood) {
   claim every spot: Spot {
     before = (old ledgers)[spot.index()]
     after = ledgers[spot.index()]
     after.damage == before.damage + flood.damage_at(spot)
-      and after.yardstick == before.yardstick + idle_flood.damage_at(spot)
+      and after.no_work_damage == before.no_work_damage + no_work_flood.damage_at(spot)
       and after.repaid == before.repaid
   } by {
     is_listed(spot)
   }
 
   for at, edit ledger in ledgers {
-    ledger.add_storm(flood.damage_at(all_spots[at]), idle_flood.damage_at(all_spots[at]))
+    ledger.add_storm(flood.damage_at(all_spots[at]), no_work_flood.damage_at(all_spots[at]))
   }
 }
 
@@ -214,55 +216,56 @@ pub fn Game.end_season(edit self) {
   claim @town == old @town and @number == old @number
   claim (@water, @latest) == after_season(old @water, @town, storm_in(@number, old @season))
 
-  // The yardstick is the same storm in a town where nothing is ever done.
-  spec idle = after_season(old @idle_water, old @idle_town, storm_in(old @number, old @season))
-  claim @idle_town == old @idle_town and @idle_water == idle.0
-  claim @idle_damage == old @idle_damage + idle.1.damage()
+  // So does the no-work town's own water, and nothing is ever done there.
+  spec no_work =
+    after_season(old @no_work_water, old @no_work_town, storm_in(old @number, old @season))
+  claim @no_work_town == old @no_work_town and @no_work_water == no_work.0
+  claim @no_work_damage == old @no_work_damage + no_work.1.damage()
   claim @damage == old @damage + @latest.damage()
 
-  // Each lot is charged with its own damage, in the real town and in the idle one.
+  // Each lot is charged with its own damage, in the real town and in the no-work one.
   claim every spot: Spot {
     before = (old self).ledger(spot)
     @ledger(spot).damage == before.damage + @latest.damage_at(spot)
-      and @ledger(spot).yardstick == before.yardstick + idle.1.damage_at(spot)
+      and @ledger(spot).no_work_damage == before.no_work_damage + no_work.1.damage_at(spot)
       and @ledger(spot).repaid == before.repaid
   }
 
   // A season's work is set against the same water and storm, in the town as it was before.
-  claim (@latest_without_work is not none) == (old self).has_new_work()
-  claim if @latest_without_work is some(without) {
+  claim (@latest_without_new_work is not none) == (old self).has_new_work()
+  claim if @latest_without_new_work is some(without) {
     without == after_season(old @water, old @latest.town, @latest.storm).1
   }
 
   storm = storm_in(@number, @season)
-  @latest_without_work = none
+  @latest_without_new_work = none
   if @has_new_work() {
     var water = copy @water
-    @latest_without_work = Flood(edit water, @latest.town, storm)
+    @latest_without_new_work = Flood(edit water, @latest.town, storm)
   }
 
   @latest = Flood(edit @water, @town, storm)
   @damage += @latest.damage()
-  idle_flood = Flood(edit @idle_water, @idle_town, storm)
-  @idle_damage += idle_flood.damage()
-  record_storm(edit @ledgers, @latest, idle_flood)
+  no_work_flood = Flood(edit @no_work_water, @no_work_town, storm)
+  @no_work_damage += no_work_flood.damage()
+  record_storm(edit @ledgers, @latest, no_work_flood)
   @season += 1
   if not @is_over() { @money += allowance }
 }
 
-// The share of the idle town's damage that the player has prevented, in whole percent.
+// The share of the no-work damage that the player has prevented, in whole percent.
 pub fn Game.percent_prevented(self) -> Int {
   // Rounding never carries a chief up to the goal, or down from it.
-  claim (result >= 70) == (@idle_damage > 0 and 10 * @damage <= 3 * @idle_damage)
+  claim (result >= 70) == (@no_work_damage > 0 and 10 * @damage <= 3 * @no_work_damage)
 
   // The share is rounded toward zero.
-  spec prevented = 100 * (@idle_damage - @damage)
-  claim if @idle_damage > 0 {
-    (result * @idle_damage).abs() <= prevented.abs()
-      and (prevented - result * @idle_damage).abs() < @idle_damage
+  spec prevented = 100 * (@no_work_damage - @damage)
+  claim if @no_work_damage > 0 {
+    (result * @no_work_damage).abs() <= prevented.abs()
+      and (prevented - result * @no_work_damage).abs() < @no_work_damage
   }
 
-  if @idle_damage == 0 { 0 } else { (@idle_damage - @damage) * 100 / @idle_damage }
+  if @no_work_damage == 0 { 0 } else { (@no_work_damage - @damage) * 100 / @no_work_damage }
 }
 
 // Whether every lot of the old bed is open to the sky.

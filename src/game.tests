@@ -10,7 +10,7 @@ test "doing nothing prevents nothing, and the term ends after twelve seasons" {
   var game = Game(1)
   for _ in 0..12 { game.end_season() }
   expect game.is_over() and game.money == 720_000
-  expect game.damage > 0 and game.damage == game.idle_damage and game.percent_prevented() == 0
+  expect game.damage > 0 and game.damage == game.no_work_damage and game.percent_prevented() == 0
   expect game.order(:hole, all_spots[0]) fails :term_over
 }
 
@@ -19,8 +19,8 @@ test "a season's work is compared with the same storm without it" {
   game.order(:pump, game.wettest_cellar())
   game.end_season()
   untouched.end_season()
-  expect game.latest_without_work == untouched.latest and game.latest != untouched.latest
-  expect game.idle_damage == untouched.damage
+  expect game.latest_without_new_work == untouched.latest and game.latest != untouched.latest
+  expect game.no_work_damage == untouched.damage
 }
 
 test "the comparison leaves out only this season's work, and a quiet season has none" {
@@ -31,7 +31,7 @@ test "the comparison leaves out only this season's work, and a quiet season has 
   game.order(:pump, lot_named("E3"))
   game.end_season()
   rested.end_season()
-  expect game.latest_without_work == rested.latest and rested.latest_without_work is none
+  expect game.latest_without_new_work == rested.latest and rested.latest_without_new_work is none
 }
 
 test "the stream runs free only once its last lot is open, whichever that is" (number: u32) {
@@ -64,25 +64,25 @@ test "a ditch that's far from any drain loses no water to a pipe" {
 }
 
 test "a lot's ledger adds up the term's storms, with the work and without it" {
-  var game = Game(6), idle = Game(6)
+  var game = Game(6), no_work = Game(6)
   expect game.latest.damage() > 0 and game.ledgers.all(ledger => ledger == Ledger())
 
   game.order(:seal, game.wettest_cellar())
   var floods = List<(Flood, Flood)>()
   for _ in 0..3 {
     game.end_season()
-    idle.end_season()
-    floods.push((game.latest, idle.latest))
+    no_work.end_season()
+    floods.push((game.latest, no_work.latest))
   }
 
   for spot in all_spots {
     expect game.ledger(spot).damage == floods.sum(((real, _)) => real.damage_at(spot))
-    expect game.ledger(spot).yardstick == floods.sum(((_, without)) => without.damage_at(spot))
+    expect game.ledger(spot).no_work_damage == floods.sum(((_, without)) => without.damage_at(spot))
   }
 
   expect game.ledgers.sum(ledger => ledger.damage) == game.damage
-  expect game.ledgers.sum(ledger => ledger.yardstick) == game.idle_damage
-  expect game.damage != game.idle_damage
+  expect game.ledgers.sum(ledger => ledger.no_work_damage) == game.no_work_damage
+  expect game.damage != game.no_work_damage
 }
 
 test "a loss is repaid whole or not at all, and can take the last dollar" {
@@ -107,8 +107,8 @@ test "a flooded street isn't repaid, and nor is anyone once the term is over" {
   for spot in streets { expect game.repay(spot) fails :no_loss }
 }
 
-fn percent_for(damage: Dollars, idle_damage: Dollars) -> Int {
-  Game { ..Game(1), damage, idle_damage }.percent_prevented()
+fn percent_for(damage: Dollars, no_work_damage: Dollars) -> Int {
+  Game { ..Game(1), damage, no_work_damage }.percent_prevented()
 }
 
 test percent_for {
@@ -121,7 +121,7 @@ test percent_for {
 }
 
 test "the score and the verdict print the share as it is, even if it's a loss" {
-  game = Game { ..Game(1), season: 12, damage: 1250, idle_damage: 1000 }
+  game = Game { ..Game(1), season: 12, damage: 1250, no_work_damage: 1000 }
   expect story.last_storm_news(game)
     .has("Damage so far: $1,250, against $1,000 with no work. 25% worse.")
   expect story.verdict(game).has("You prevented -25% of the damage, and the goal was 70%.")
@@ -171,7 +171,7 @@ test "nothing that's printed depends on the bed or on undug soil" (number: u32, 
   other = found(number +% 1)
   swap_secrets(edit twin.town, other)
   swap_secrets(edit twin.latest.town, other)
-  if edit twin.latest_without_work is some(flood) { swap_secrets(edit flood.town, other) }
+  if edit twin.latest_without_new_work is some(flood) { swap_secrets(edit flood.town, other) }
   expect story.briefing(game) == story.briefing(twin)
   expect story.storm_news(game) == story.storm_news(twin)
   expect story.last_storm_news(game) == story.last_storm_news(twin)

@@ -109,5 +109,5 @@ test "test holes don't disturb the water that they measure" {
   for spot in all_spots[..30] { game.order(:hole, spot) }
   game.end_season()
   untouched.end_season()
-  expect game.water == untouched.water and game.latest_without_work is none
+  expect game.water == untouched.water and game.latest_without_new_work is none
 }

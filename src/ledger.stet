@@ -3,7 +3,7 @@ import ./money { Dollars }
 
 pub type Ledger {
   pub readonly damage: Dollars = 0,
-  pub readonly yardstick: Dollars = 0,  // the damage in the same storms with no work done
+  pub readonly no_work_damage: Dollars = 0,  // the damage in the same storms with no work done
   pub readonly repaid: Dollars = 0,
 }
   // Nobody is ever repaid more than the damage that they suffered.
@@ -13,9 +13,9 @@ pub fn Ledger.new() -> Ledger { Ledger {} }
 
 pub fn Ledger.loss(self) -> Dollars { @damage - @repaid }
 
-pub fn Ledger.add_storm(edit self, damage: Dollars, idle_damage: Dollars) {
+pub fn Ledger.add_storm(edit self, damage: Dollars, no_work_damage: Dollars) {
   @damage += damage
-  @yardstick += idle_damage
+  @no_work_damage += no_work_damage
 }
 
 pub fn Ledger.settle(edit self) { @repaid = @damage }

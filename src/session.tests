@@ -24,18 +24,22 @@ test "looking, mistyping and being refused change nothing" {
   expect game == Game(1)
 }
 
-test "the score after a storm sets the damage so far against the idle town's" {
-  var game = game_after(1, ["widen F4 G4"]), idle = Game(1), total = 0, idle_total = 0, news = ""
+test "the score after a storm sets the damage so far against the no-work damage" {
+  var game = game_after(1, ["widen F4 G4"])
+  var no_work = Game(1)
+  var total = 0
+  var no_work_total = 0
+  var news = ""
   for _ in 0..2 {
     news = say(edit game, "next")
-    idle.end_season()
+    no_work.end_season()
     total += game.latest.damage()
-    idle_total += idle.latest.damage()
+    no_work_total += no_work.latest.damage()
   }
 
   expect news.lines().has(
-    "Damage so far: ${total.with_commas()}, against ${idle_total.with_commas()} with no work. "
-      + "{100 * (idle_total - total) / idle_total}% prevented."
+    "Damage so far: ${total.with_commas()}, against ${no_work_total.with_commas()} with no work. "
+      + "{100 * (no_work_total - total) / no_work_total}% prevented."
   )
 }
 
@@ -52,7 +56,7 @@ test "each storm is the one forecast, and its news is of the town with the work 
   expect opening.lines().has("Forecast: a cloudburst, 34 to 50 mm.")
     and 34 <= latest.storm.millimeters <= 50
   expect news.contains("--- {latest.storm.millimeters} mm falls in a cloudburst ---")
-  without = game.latest_without_work else panic("a drain was widened")
+  without = game.latest_without_new_work else panic("a drain was widened")
   for part in [
     water_maps(latest),
     damage_report(latest, :worst_lots),

@@ -133,7 +133,7 @@ test "a seal's report names who was spared, and who got the water" {
   var game = Game(1)
   game.order(:seal, lot_named("F3"))
   game.end_season()
-  without = game.latest_without_work else panic("there was work")
+  without = game.latest_without_new_work else panic("there was work")
   lines = side_effects(game.latest, without)
   expect lines[1].starts_with("  F3 ") and lines[1].contains(" 0 cm instead of ")
   expect lines.any(line => line.ends_with("WETTER"))

@@ -85,7 +85,7 @@ fn storm_and_score(game: Game, listing: Listing) -> List<Text> {
   latest = game.latest
   var lines = heading("{latest.storm.millimeters} mm falls in {latest.storm.kind.label}")
   lines += water_maps(latest) + [""] + damage_report(latest, listing)
-  if game.latest_without_work is some(without) { lines += [""] + side_effects(latest, without) }
+  if game.latest_without_new_work is some(without) { lines += [""] + side_effects(latest, without) }
   prove if listing == :every_lot { lists_all_damage(lines, latest) }
   lines + [""] + rain_account(latest.account) + ["", score(game)]
 }
@@ -107,7 +107,7 @@ pub fn last_storm_news(game: Game) -> List<Text> {
 fn score(game: Game) -> Text {
   percent = game.percent_prevented()
   result = if percent >= 0 { "{percent}% prevented" } else { "{-percent}% worse" }
-  "Damage so far: {dollars(game.damage)}, against {dollars(game.idle_damage)} with no work. {result}."
+  "Damage so far: {dollars(game.damage)}, against {dollars(game.no_work_damage)} with no work. {result}."
 }
 
 table judgment(percent: Int, stream_runs_free: Bool, won_vote: Bool) -> Str {

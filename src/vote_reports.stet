@@ -23,7 +23,7 @@ pub fn voter_line(game: Game, spot: Spot) -> Text {
   household
     + label.pad_end(26)
     + dollars(ledger.loss()).pad_start(10)
-    + dollars(ledger.yardstick).pad_start(10)
+    + dollars(ledger.no_work_damage).pad_start(10)
 }
 
 pub spec fn lists_all_votes(lines: [Text], game: Game) -> Bool {

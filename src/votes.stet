@@ -37,9 +37,9 @@ spec fn vote_by_rule(game: Game, spot: Spot) -> Vote {
   if lot.use == :channel and lot.soil == :gravel { return :freed_stream }
   if lot.use == :channel { return :lost_to_ditch }
   if is_beside_ditch { return :fearful }
-  if loss > ledger.yardstick { return :worse_off }
-  if ledger.yardstick == 0 { return :stays_home }
-  if 2 * loss <= ledger.yardstick { :better_off } else { :still_waiting }
+  if loss > ledger.no_work_damage { return :worse_off }
+  if ledger.no_work_damage == 0 { return :stays_home }
+  if 2 * loss <= ledger.no_work_damage { :better_off } else { :still_waiting }
 }
 
 pub fn vote_of(game: Game, household: Spot) -> Vote {
@@ -52,9 +52,9 @@ pub fn vote_of(game: Game, household: Spot) -> Vote {
 
   if household.neighbors().any(near => is_lost_to_ditch(game, near)) { return :fearful }
   ledger = game.ledger(household)
-  if ledger.loss() > ledger.yardstick { return :worse_off }
-  if ledger.yardstick == 0 { return :stays_home }
-  if ledger.loss() <= ledger.yardstick / 2 { :better_off } else { :still_waiting }
+  if ledger.loss() > ledger.no_work_damage { return :worse_off }
+  if ledger.no_work_damage == 0 { return :stays_home }
+  if ledger.loss() <= ledger.no_work_damage / 2 { :better_off } else { :still_waiting }
 }
 
 // Whatever the rules say, nobody votes against a chief who has cost them nothing and razed nothing
@@ -69,7 +69,7 @@ pub proof fn votes_are_fair(game: Game, spot: Spot) {
     side != :against
   }
 
-  claim if ledger.damage - ledger.repaid > ledger.yardstick { side == :against }
+  claim if ledger.damage - ledger.repaid > ledger.no_work_damage { side == :against }
 }
 
 pub data Poll { in_favor: Size, against: Size, absent: Size }

@@ -46,13 +46,13 @@ test "repaying wins a vote, but not from the neighbor of a ditch" {
   expect vote_of(game, farouk) == :fearful
 }
 
-test "a loss of exactly half the yardstick is still a vote in favor" {
+test "a loss of exactly half the no-work damage is still a vote in favor" {
   var game = Game(24)
   butcher = lot_named("H3")
   game.end_season()
   _ = game.repay(butcher)
   game.end_season()
-  expect game.ledger(butcher).loss() == 10_000 and game.ledger(butcher).yardstick == 20_000
+  expect game.ledger(butcher).loss() == 10_000 and game.ledger(butcher).no_work_damage == 20_000
   expect vote_of(game, butcher) == :better_off
 }
 
@@ -61,7 +61,7 @@ test "a household that only the work flooded is against, and stays home once it'
   for name in ["F6", "D5", "D7"] { game.order(:seal, lot_named(name)) }
   game.end_season()
   fischer = lot_named("B7")
-  expect game.ledger(fischer).yardstick == 0 and vote_of(game, fischer) == :worse_off
+  expect game.ledger(fischer).no_work_damage == 0 and vote_of(game, fischer) == :worse_off
   _ = game.repay(fischer)
   expect vote_of(game, fischer) == :stays_home
 }
@@ -191,7 +191,7 @@ data Household {
   is_on_bed: Bool,
   is_bought: Bool = false,
   loss: Int = 0,
-  yardstick: Int = 0,
+  no_work_damage: Int = 0,
 }
 
 fn Household.vote(self, everyone: [Household]) -> Text? {
@@ -203,9 +203,9 @@ fn Household.vote(self, everyone: [Household]) -> Text? {
   if @is_bought and @is_on_bed { return "for: freed the stream" }
   if @is_bought { return "against: lost to a ditch" }
   if is_next { return "against: fears being next" }
-  if @loss > @yardstick { return "against: worse off" }
-  if @yardstick == 0 { return none }
-  if 2 * @loss <= @yardstick { "for: better off" } else { "against: still waiting" }
+  if @loss > @no_work_damage { return "against: worse off" }
+  if @no_work_damage == 0 { return none }
+  if 2 * @loss <= @no_work_damage { "for: better off" } else { "against: still waiting" }
 }
 
 // What `voters` should print, with single spaces between the words.
@@ -218,7 +218,7 @@ fn expected_page(everyone: [Household]) -> List<Text> {
     amounts = if household.is_bought {
       ""
     } else {
-      " {dollars(household.loss)} {dollars(household.yardstick)}"
+      " {dollars(household.loss)} {dollars(household.no_work_damage)}"
     }
 
     lines.push("{household.spot} {household.name} {vote}{amounts}")
@@ -233,17 +233,17 @@ test "`voters` and `repay` agree with a plain model, after each order of a drawn
   number: u32,
 ) {
   set_time_limit(120s)
-  var game = Game(number), idle = copy game, rng = random.new(number)
+  var game = Game(number), no_work = copy game, rng = random.new(number)
   var everyone = all_spots.filter(spot => game.town.at(spot).use is :home | :shop).map(spot => {
     Household { spot, name: game.town.at(spot).name, is_on_bed: game.town.bed.has(spot) }
   })
 
   for _ in 0..4 {
     game.end_season()
-    idle.end_season()
+    no_work.end_season()
     for edit household in everyone {
       household.loss += game.latest.damage_at(household.spot)
-      household.yardstick += idle.latest.damage_at(household.spot)
+      household.no_work_damage += no_work.latest.damage_at(household.spot)
     }
 
     for order in drawn_orders(edit rng, "repay open repay seal repay pump repay repay") {
