@@ -84,7 +84,10 @@ pub fn Flood.damage_at(self, spot: Spot) -> Dollars {
   cost(@town.at(spot).use, @depth_at(spot))
 }
 
-pub fn Flood.damage(self) -> Dollars { all_spots.sum(spot => @damage_at(spot)) }
+// Each lot's damage, in the order of `all_spots`.
+pub fn Flood.damage_by_lot(self) -> List<Dollars> { all_spots.map(spot => @damage_at(spot)) }
+
+pub fn Flood.damage(self) -> Dollars { @damage_by_lot().sum() }
 
 // The lots that were damaged, worst first.
 pub fn Flood.victims(self) -> List<Spot> {

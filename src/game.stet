@@ -31,8 +31,6 @@ pub type Game {
   // votes are measured against it.
   no_work_town: Town,
   no_work_water: Basin,
-  pub readonly damage: Dollars = 0,
-  pub readonly no_work_damage: Dollars = 0,
 
   // These aren't part of the lots, since a change to a lot counts as work.
   pub readonly ledgers: [Ledger; spot_count] = [Ledger(); spot_count],
@@ -41,7 +39,7 @@ pub type Game {
 pub fn Game.new(number: u32) -> Game {
   claim result.town == found(number) and result.season == 0 and result.money == 60_000
   claim result.no_work_town == result.town and result.no_work_water == result.water
-  claim result.damage == 0 and result.no_work_damage == 0
+  claim result.damage() == 0 and result.no_work_damage() == 0
   claim every ledger in result.ledgers {
     ledger.damage == 0 and ledger.no_work_damage == 0 and ledger.repaid == 0
   }
@@ -72,6 +70,11 @@ pub fn Game.households(self) -> List<Spot> {
 }
 
 pub fn Game.ledger(self, spot: Spot) -> Ledger { @ledgers[spot.index()] }
+
+// The whole town's damage in the term so far.
+pub fn Game.damage(self) -> Dollars { @ledgers.sum(ledger => ledger.damage) }
+
+pub fn Game.no_work_damage(self) -> Dollars { @ledgers.sum(ledger => ledger.no_work_damage) }
 
 pub fn Game.order(edit self, job: Job, spot: Spot) {
   // No work, not even sealing a flooded cellar, adds, removes or moves any water.
@@ -129,6 +132,7 @@ pub fn Game.repay(edit self, spot: Spot) -> Dollars {
 
   // The money goes to that household alone. No water, work or damage figure changes.
   claim identical(self, Game { ..old self, money: @money, ledgers: @ledgers })
+  claim @damage() == (old self).damage() and @no_work_damage() == (old self).no_work_damage()
   claim every other: Spot {
     before = (old self).ledger(other)
     @ledger(other).damage == before.damage
@@ -201,8 +205,44 @@ fn record_storm(edit ledgers: [Ledger; spot_count], flood: Flood, no_work_flood:
     is_listed(spot)
   }
 
-  for at, edit ledger in ledgers {
-    ledger.add_storm(flood.damage_at(all_spots[at]), no_work_flood.damage_at(all_spots[at]))
+  // So the town's totals grow by the storm's.
+  claim if flood.damage() returns added {
+    ledgers.sum(ledger => ledger.damage) == (old ledgers).sum(ledger => ledger.damage) + added
+  }
+
+  claim if no_work_flood.damage() returns added {
+    ledgers.sum(ledger => ledger.no_work_damage)
+      == (old ledgers).sum(ledger => ledger.no_work_damage) + added
+  }
+
+  costs = flood.damage_by_lot()
+  no_work_costs = no_work_flood.damage_by_lot()
+  for at, edit ledger in ledgers { ledger.add_storm(costs[at], no_work_costs[at]) }
+  proof totals_grow(old ledgers, ledgers, costs, no_work_costs)
+}
+
+// If each ledger grows by its own lot's cost, then their total grows by the sum of the costs.
+proof fn totals_grow(
+  before: [Ledger],
+  after: [Ledger],
+  costs: [Dollars],
+  no_work_costs: [Dollars],
+) {
+  require before.size == after.size
+    and costs.size == after.size
+    and no_work_costs.size == after.size
+  require every at, ledger in after {
+    ledger.damage == before[at].damage + costs[at]
+      and ledger.no_work_damage == before[at].no_work_damage + no_work_costs[at]
+  }
+
+  claim after.sum(ledger => ledger.damage) == before.sum(ledger => ledger.damage) + costs.sum()
+  claim after.sum(ledger => ledger.no_work_damage)
+    == before.sum(ledger => ledger.no_work_damage) + no_work_costs.sum()
+
+  if after.size > 0 {
+    last = after.size - 1
+    totals_grow(before[..last], after[..last], costs[..last], no_work_costs[..last])
   }
 }
 
@@ -220,8 +260,11 @@ pub fn Game.end_season(edit self) {
   spec no_work =
     after_season(old @no_work_water, old @no_work_town, storm_in(old @number, old @season))
   claim @no_work_town == old @no_work_town and @no_work_water == no_work.0
-  claim @no_work_damage == old @no_work_damage + no_work.1.damage()
-  claim @damage == old @damage + @latest.damage()
+  claim if no_work.1.damage() returns added {
+    @no_work_damage() == (old self).no_work_damage() + added
+  }
+
+  claim if @latest.damage() returns added { @damage() == (old self).damage() + added }
 
   // Each lot is charged with its own damage, in the real town and in the no-work one.
   claim every spot: Spot {
@@ -245,9 +288,7 @@ pub fn Game.end_season(edit self) {
   }
 
   @latest = Flood(edit @water, @town, storm)
-  @damage += @latest.damage()
   no_work_flood = Flood(edit @no_work_water, @no_work_town, storm)
-  @no_work_damage += no_work_flood.damage()
   record_storm(edit @ledgers, @latest, no_work_flood)
   @season += 1
   if not @is_over() { @money += allowance }
@@ -256,16 +297,17 @@ pub fn Game.end_season(edit self) {
 // The share of the no-work damage that the player has prevented, in whole percent.
 pub fn Game.percent_prevented(self) -> Int {
   // Rounding never carries a chief up to the goal, or down from it.
-  claim (result >= 70) == (@no_work_damage > 0 and 10 * @damage <= 3 * @no_work_damage)
+  claim (result >= 70) == (@no_work_damage() > 0 and 10 * @damage() <= 3 * @no_work_damage())
 
   // The share is rounded toward zero.
-  spec prevented = 100 * (@no_work_damage - @damage)
-  claim if @no_work_damage > 0 {
-    (result * @no_work_damage).abs() <= prevented.abs()
-      and (prevented - result * @no_work_damage).abs() < @no_work_damage
+  spec prevented = 100 * (@no_work_damage() - @damage())
+  claim if @no_work_damage() > 0 {
+    (result * @no_work_damage()).abs() <= prevented.abs()
+      and (prevented - result * @no_work_damage()).abs() < @no_work_damage()
   }
 
-  if @no_work_damage == 0 { 0 } else { (@no_work_damage - @damage) * 100 / @no_work_damage }
+  no_work = @no_work_damage()
+  if no_work == 0 { 0 } else { (no_work - @damage()) * 100 / no_work }
 }
 
 // Whether every lot of the old bed is open to the sky.

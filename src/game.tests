@@ -10,7 +10,9 @@ test "doing nothing prevents nothing, and the term ends after twelve seasons" {
   var game = Game(1)
   for _ in 0..12 { game.end_season() }
   expect game.is_over() and game.money == 720_000
-  expect game.damage > 0 and game.damage == game.no_work_damage and game.percent_prevented() == 0
+  expect game.damage() > 0
+    and game.damage() == game.no_work_damage()
+    and game.percent_prevented() == 0
   expect game.order(:hole, all_spots[0]) fails :term_over
 }
 
@@ -20,7 +22,7 @@ test "a season's work is compared with the same storm without it" {
   game.end_season()
   untouched.end_season()
   expect game.latest_without_new_work == untouched.latest and game.latest != untouched.latest
-  expect game.no_work_damage == untouched.damage
+  expect game.no_work_damage() == untouched.damage()
 }
 
 test "the comparison leaves out only this season's work, and a quiet season has none" {
@@ -80,9 +82,9 @@ test "a lot's ledger adds up the term's storms, with the work and without it" {
     expect game.ledger(spot).no_work_damage == floods.sum(((_, without)) => without.damage_at(spot))
   }
 
-  expect game.ledgers.sum(ledger => ledger.damage) == game.damage
-  expect game.ledgers.sum(ledger => ledger.no_work_damage) == game.no_work_damage
-  expect game.damage != game.no_work_damage
+  expect game.damage() == floods.sum(((real, _)) => real.damage())
+  expect game.no_work_damage() == floods.sum(((_, without)) => without.damage())
+  expect game.damage() != game.no_work_damage()
 }
 
 test "a loss is repaid whole or not at all, and can take the last dollar" {
@@ -107,8 +109,14 @@ test "a flooded street isn't repaid, and nor is anyone once the term is over" {
   for spot in streets { expect game.repay(spot) fails :no_loss }
 }
 
+fn game_with(damage: Dollars, no_work_damage: Dollars) -> Game {
+  var game = Game(1)
+  game.ledgers[0].add_storm(damage, no_work_damage)
+  game
+}
+
 fn percent_for(damage: Dollars, no_work_damage: Dollars) -> Int {
-  Game { ..Game(1), damage, no_work_damage }.percent_prevented()
+  game_with(damage, no_work_damage).percent_prevented()
 }
 
 test percent_for {
@@ -121,7 +129,7 @@ test percent_for {
 }
 
 test "the score and the verdict print the share as it is, even if it's a loss" {
-  game = Game { ..Game(1), season: 12, damage: 1250, no_work_damage: 1000 }
+  game = Game { ..game_with(1250, 1000), season: 12 }
   expect story.last_storm_news(game)
     .has("Damage so far: $1,250, against $1,000 with no work. 25% worse.")
   expect story.verdict(game).has("You prevented -25% of the damage, and the goal was 70%.")

@@ -107,7 +107,7 @@ pub fn last_storm_news(game: Game) -> List<Text> {
 fn score(game: Game) -> Text {
   percent = game.percent_prevented()
   result = if percent >= 0 { "{percent}% prevented" } else { "{-percent}% worse" }
-  "Damage so far: {dollars(game.damage)}, against {dollars(game.no_work_damage)} with no work. {result}."
+  "Damage so far: {dollars(game.damage())}, against {dollars(game.no_work_damage())} with no work. {result}."
 }
 
 table judgment(percent: Int, stream_runs_free: Bool, won_vote: Bool) -> Str {
