@@ -166,12 +166,12 @@ pub fn Game.read_hole(self, spot: Spot) -> Int? {
 }
 
 // The same at its highest in the last season, if the hole was there to record it.
-pub fn Game.read_hole_crest(self, spot: Spot) -> Int? {
+pub fn Game.read_hole_high(self, spot: Spot) -> Int? {
   claim (result is not none) == @latest.town.at(spot).has_hole
   claim if result is some(down) {
     ground = 70 + spot.row * 10 + spot.column
-    crest = @water.tanks[ground].floor + @latest.marks.peaks[ground]
-    (@latest.town.at(spot).height - down * 10_000 - crest).abs() <= 5000
+    high = @water.tanks[ground].floor + @latest.marks.peaks[ground]
+    (@latest.town.at(spot).height - down * 10_000 - high).abs() <= 5000
   }
 
   lot = @latest.town.at(spot)

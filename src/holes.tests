@@ -39,7 +39,7 @@ test "each of several holes is read on its own lot" {
     """
 }
 
-test "a hole's crest is no lower than the water stood when the season began" {
+test "a hole's high is no lower than the water stood when the season began" {
   var game = game_after(8, ["next"])
   expect say(edit game, "hole J5").ends_with("Water stands 196 cm down.")
 
@@ -92,16 +92,16 @@ test "in a drawn game, each hole tells its level and its season's high, risen or
   }
 }
 
-test "a hole records a storm's crest only if it was there" {
+test "a hole records a season's high only if it was there" {
   var game = Game(1)
   spot = game.town.bed[5]
   expect game.read_hole(spot) is none
   game.order(:hole, spot)
-  expect game.read_hole_crest(spot) is none
+  expect game.read_hole_high(spot) is none
   game.end_season()
-  expect game.read_hole_crest(spot) is some(crest)
+  expect game.read_hole_high(spot) is some(high)
     and game.read_hole(spot) is some(now)
-    and 0 < crest < now
+    and 0 < high < now
 }
 
 test "test holes don't disturb the water that they measure" {

@@ -29,7 +29,7 @@ spec fn level_words(down: Int) -> [u8] {
 pub spec fn tells_measures(words: [u8], game: Game, spot: Spot) -> Bool {
   down = game.read_hole(spot) else return false
   level = "Water stands " + level_words(down) + "."
-  high = game.read_hole_crest(spot) else return words == level
+  high = game.read_hole_high(spot) else return words == level
   words == level + " Last season's high was " + level_words(high) + "."
 }
 
@@ -39,8 +39,8 @@ pub fn hole_reading(game: Game, spot: Spot) -> Text? {
   claim if result is some(words) { tells_measures(words, game, spot) }
 
   now = "Water stands {below_surface(try game.read_hole(spot))}"
-  crest = game.read_hole_crest(spot) else return "{now}."
-  "{now}. Last season's high was {below_surface(crest)}."
+  high = game.read_hole_high(spot) else return "{now}."
+  "{now}. Last season's high was {below_surface(high)}."
 }
 
 pub fn hole_report(game: Game) -> List<Text> {
