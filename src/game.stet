@@ -187,7 +187,7 @@ fn Game.has_new_work(self) -> Bool {
   }
 }
 
-// Only claims use this.
+// Only claims use this, since they can't make a call that edits the water.
 fn after_season(water: Basin, town: Town, storm: Storm) -> (Basin, Flood) {
   var after = copy water
   flood = Flood(edit after, town, storm)

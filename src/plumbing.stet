@@ -269,11 +269,18 @@ pub spec fn respects_seal(town: Town, tank: Int, gap: Gap) -> Bool {
   }
 }
 
+// Water crosses a link either way, but a building's cellar is always its `to`, and never its
+// `from`. `Watermarks.note_flow` relies on that to see all the water that comes in.
+spec fn starts_outside_cellars(town: Town, link: Link) -> Bool {
+  not (is_in(:cellar, link.from) and town.lots[lot_of(link.from)].has_cellar())
+}
+
 spec fn Plumbing.fits(self, town: Town) -> Bool {
   every link in @links {
     may_flow(town, link.from, link.to)
       and respects_seal(town, link.from, link.gap)
       and respects_seal(town, link.to, link.gap)
+      and starts_outside_cellars(town, link)
   }
 }
 

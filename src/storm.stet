@@ -45,6 +45,9 @@ pub fn Watermarks.main_source(self, cellar: Spot) -> Layer? { @sources[cellar.in
 
 fn layer_of(tank: Size) -> Layer? { Layer.all.get(tank / spot_count) }
 
+// `plumb` is proved to lay each link of a building's cellar with the cellar as `to`. So a backward
+// flow is water leaving it, which doesn't change its mixture. A pit's link to its channel is laid
+// the other way, but nothing reports where a pit's water came from.
 fn Watermarks.note_flow(edit self, link: Link, liters: Int, total: Liters) {
   if liters > 0 and layer_of(link.to) == :cellar {
     source = layer_of(link.from) else panic("the hills feed only the ground")

@@ -130,10 +130,14 @@ pub proof fn endings_are_earned(percent: Int, is_free: Bool, won_vote: Bool) {
   claim if percent < 70 { words == judgment(percent, is_free, not won_vote) }
 }
 
+fn how_to_replay(game: Game) -> Text {
+  "To try this town again, start the game with --town {game.number}."
+}
+
 pub fn verdict(game: Game) -> List<Text> {
   proved require game.is_over()
-  claim result[result.size - 3]
-    == judgment(game.percent_prevented(), game.stream_runs_free(), Poll(game).is_won())
+  spec words = judgment(game.percent_prevented(), game.stream_runs_free(), Poll(game).is_won())
+  claim result.ends_with(["{words}", "", how_to_replay(game)])
 
   vote = Poll(game)
   opened = game.town.bed.count(spot => game.town.at(spot).use == :channel)
@@ -144,7 +148,7 @@ pub fn verdict(game: Game) -> List<Text> {
     "The vote was {vote.in_favor} for you and {vote.against} against, and you needed two thirds.",
     "{judgment(game.percent_prevented(), game.stream_runs_free(), vote.is_won())}",
     "",
-    "To try this town again, start the game with --town {game.number}.",
+    how_to_replay(game),
   ]
 }
 

@@ -123,18 +123,21 @@ pub fn canvass(game: Game, spot: Spot) -> Canvass {
   Canvass { poll: Poll(opened), changes: changed_votes(game, opened) }
 }
 
-// A canvass gives just the poll and the changed votes that a real order to open the lot brings.
-pub fn canvass_comes_true(game: Game, spot: Spot) -> ProofOnly<Bool> {
-  claim if succeeds { result }
-
-  foretold = canvass(game, spot)
-  var after = copy game
-  after.order(:open, spot)
-  proof_only(
+// A canvass gives just the poll and the changed votes that a real order to open the lot brings. The
+// changes are written out apart from `changed_votes`, so that a slip in either one is caught.
+pub proof fn canvass_comes_true(game: Game, spot: Spot) {
+  claim if canvass(game, spot) returns foretold and after_opening(game, spot) returns after {
     foretold.poll == Poll(after)
       and foretold.changes
         == game.households()
           .filter(each => vote_of(after, each) != vote_of(game, each))
           .map(each => (each, vote_of(after, each)))
-  )
+  }
+}
+
+// Only that proof uses this, since a claim can't make a call that edits the game.
+fn after_opening(game: Game, spot: Spot) -> Game {
+  var after = copy game
+  after.order(:open, spot)
+  after
 }
