@@ -74,8 +74,7 @@
   7. Otherwise: "against: still waiting".
 - `voters` lists all who don't stay home, from A1, B1 to J7, with no amounts for a bought household.
   It ends with the poll.
-- The poll after the last storm is the vote, so that storm's losses can't be repaid. It's won with
-  at least twice as many for as against, and those who stay home count for neither side.
+- The poll after the last storm is the vote, so that storm's losses can't be repaid. Those who stay
+  home count for neither side.
 - The share prevented is rounded toward zero. With 70% prevented but the vote lost, the chief is
-  voted out, and below 70% the vote changes nothing. At 85%, with the whole bed open and the vote
-  won, the ending is better.
+  voted out, and below 70% the vote changes nothing.

@@ -100,3 +100,21 @@ test "the briefing says that the job takes both 70% and the vote" with scenarios
       """)
   })
 }
+
+const readme: [u8] = embed "../README.md"
+
+test "the README's example runs as shown" with scenarios {
+  page = readme.utf8() else panic("it's text")
+  [_, example, _] = page.split_text("```\n").list() else panic("it has one fenced block")
+
+  // The player types the line after each prompt, and the game prints the rest.
+  var typed = "", printed = "", is_asking = false
+  for line in example.lines() {
+    if is_asking { typed += "{line}\n" } else { printed += "{line}\n" }
+    is_asking = line.ends_with("Your orders?")
+  }
+
+  with_tool(() => {
+    expect typed != "" and run_command("--town 1", input: typed).stdout.contains(printed)
+  })
+}
