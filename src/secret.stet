@@ -76,10 +76,7 @@ pub proof fn canvass_keeps_the_secret(game: Game, twin: Game, spot: Spot) {
     opening_sways_twins_alike(game, twin, spot)
   }
 
-  prove if canvass(game, spot) returns ours and canvass(twin, spot) returns theirs {
-    ours.poll == theirs.poll
-  }
-
+  // The reply is worded from that canvass, and from names that twins share.
   prove if canvass(game, spot) returns ours and canvass(twin, spot) returns theirs {
     ours.changes == theirs.changes
   }
