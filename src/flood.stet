@@ -87,7 +87,11 @@ pub fn Flood.damage_at(self, spot: Spot) -> Dollars {
 // Each lot's damage, in the order of `all_spots`.
 pub fn Flood.damage_by_lot(self) -> List<Dollars> { all_spots.map(spot => @damage_at(spot)) }
 
-pub fn Flood.damage(self) -> Dollars { @damage_by_lot().sum() }
+pub fn Flood.damage(self) -> Dollars {
+  claim if @damage_by_lot() returns costs { result == costs.sum() }
+
+  all_spots.sum(spot => @damage_at(spot))
+}
 
 // The lots that were damaged, worst first.
 pub fn Flood.victims(self) -> List<Spot> {
